@@ -1,0 +1,76 @@
+// These tests run the real main on a simulated network, disk and clock.
+import server/scenarios { checkpoint, send_sigterm, write_bytes }
+
+with scenarios
+
+fn with_server(scenario: fn()) {
+  scenarios.run(main, settings: ["--listen", "127.0.0.1:8090"], scenario)
+}
+
+// Sends a request on the named connection, which stays open. Returns the reply, which is empty if
+// there wasn't one.
+fn send(connection: Str, request: Str) -> Text {
+  write_bytes(connection, "{request}\n", 40s).bytes().utf8_lossy().trim_end()
+}
+
+// Sends each request in turn, and expects the reply that's beside it.
+fn converse(connection: Str, turns: [(Str, Str)]) {
+  for (request, reply) in turns {
+    expect (request, send(connection, request)[..]) == (request, reply)
+  }
+}
+
+test "IDs count across subjects, and version numbers within one" {
+  with_server(() => {
+    expect send("ann", "REGISTER orders id:long") == "OK 1 1 added"
+    expect send("bo", "REGISTER users id:long") == "OK 2 1 added"
+    expect send("bo", "REGISTER orders id:long note:string?") == "OK 3 2 added"
+  })
+}
+
+test "an identical schema gets the ID that it already has" {
+  with_server(() => converse("ann", [
+    ("REGISTER orders id:long note:string?", "OK 1 1 added"),
+    ("REGISTER orders id:long", "OK 2 2 added"),
+    ("REGISTER orders note:string?  id:long", "OK 1 1 unchanged"),
+    ("REGISTER users id:long", "OK 3 1 added"),
+  ]))
+}
+
+test "a command with bad arguments is told why, and the connection stays open" {
+  with_server(() => converse("ann", [
+    ("REGISTER", "ERR bad_arguments"),
+    ("REGISTER a/b id:long", "ERR bad_subject"),
+    ("REGISTER orders", "ERR no_fields"),
+    ("REGISTER orders id:number", "ERR bad_field"),
+    ("REGISTER orders id:long id:long", "ERR repeated_field"),
+    ("REGISTER orders id:long\r", "OK 1 1 added"),
+  ]))
+}
+
+test "a line that isn't a command closes the connection, and the lines after it aren't run" {
+  with_server(() => {
+    reply = write_bytes("stranger", "HELLO\nREGISTER orders id:long\n", 1s)
+    expect reply.bytes() == "ERR unknown_command\n"
+    expect reply.is_closed()
+    expect send("ann", "REGISTER users id:long") == "OK 1 1 added"
+  })
+}
+
+test "a line that's too long closes the connection" {
+  with_server(() => {
+    reply = write_bytes("ann", "REGISTER orders id:long{" ".repeat(256 << 10)}\n", 1s)
+    expect reply.bytes() == "ERR line_too_long\n"
+    expect reply.is_closed()
+  })
+}
+
+test "a shutdown doesn't wait for an idle client" {
+  with_server(() => {
+    expect send("ann", "REGISTER orders id:long") == "OK 1 1 added"
+    since = checkpoint()
+    send_sigterm()
+    expect since.exit_codes() == [0]
+    expect checkpoint().at - since.at < 1000
+  })
+}

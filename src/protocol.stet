@@ -1,0 +1,48 @@
+// The wire protocol, which README.md describes. A request is one line, and so is its reply.
+import ./schemas { Name }
+import ./state { Answer }
+import ./subjects { Refusal, Request }
+
+pub const max_line_size = 256 << 10  // This has room for the largest schema.
+
+pub type Command = submit(subject: Name, request: Request)
+
+pub type BadLine = unknown_command | bad_arguments | bad_subject | bad_schema(schemas.Invalid)
+
+pub fn parse(line: [u8]) -> Command {
+  words = (line.utf8() else fail BadLine.unknown_command).words().list()
+  match words {
+    ["REGISTER", subject, ..] =>
+      :submit(parse_subject(subject), :register(parse_schema(words[2..])))
+    ["REGISTER", ..] => fail BadLine.bad_arguments
+    else => fail BadLine.unknown_command
+  }
+}
+
+fn parse_subject(word: Str) -> Name { Name.of(word) else fail BadLine.bad_subject }
+
+fn parse_schema(words: [Str]) -> schemas.Schema {
+  schemas.parse(words) catch reason { fail BadLine.bad_schema(reason) }
+}
+
+pub fn format_answer(answer: Answer) -> Text {
+  match answer {
+    :accepted(:version(id, number, outcome)) => "OK {id} {number} {outcome.name}"
+    :refused(refusal) => "ERR {format_refusal(refusal)}"
+  }
+}
+
+fn format_refusal(refusal: Refusal) -> Text {
+  match refusal {
+    :too_many_versions => "too_many_versions"
+  }
+}
+
+pub fn format_bad_line(reason: BadLine) -> Text {
+  match reason {
+    :unknown_command => "unknown_command"
+    :bad_arguments => "bad_arguments"
+    :bad_subject => "bad_subject"
+    :bad_schema(invalid) => invalid.name
+  }
+}

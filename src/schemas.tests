@@ -1,0 +1,31 @@
+fn parsed(text: Str) -> Schema { parse(text.words().list()) }
+
+test "a field has a name and a type, and may be optional" {
+  schema = parsed("id:long note:string?")
+  expect schema.size == 2
+  expect schema.get("id") == Field { holds: :long, is_optional: false }
+  expect schema.get("note") == Field { holds: :string, is_optional: true }
+}
+
+test "the order of the fields makes no difference" {
+  expect parsed("a:int b:bool") == parsed("b:bool a:int")
+  expect parsed("a:int b:bool") != parsed("a:int b:bool?")
+}
+
+test "a schema that's badly written is refused" {
+  expect parsed("") fails :no_fields
+  expect parsed("a:int a:long") fails :repeated_field
+  expect parsed(
+    each("a", "a:", ":int", "a:Int", "a:int??", "a?:int", "é:int", "a:int:int")
+  ) fails :bad_field
+}
+
+test "a schema has at most 1,000 fields, with names of at most 128 bytes" {
+  fields = List.filled_by(1_000, i => "f{i}:int").join(" ")
+  expect parsed(fields).size == 1_000
+  expect parsed("{fields} more:int") fails :too_many_fields
+
+  name = "n".repeat(128)
+  expect parsed("{name}:int").size == 1
+  expect parsed("{name}n:int") fails :bad_field
+}

@@ -1,0 +1,52 @@
+// One subject's history, and the rules for changing it.
+//
+// A request is handled in two steps. `decide` judges it and edits nothing, and `apply` makes the
+// change that was decided on.
+import ./schemas { Schema }
+
+// This bounds the work of one request, which may look at every version of its subject.
+pub const max_versions = 1_000
+
+// Global IDs, and the version numbers within a subject, both count from 1.
+pub type Id = Int where it >= 1
+pub type Number = Int where it >= 1
+
+pub data Version { id: Id, schema: Schema }
+
+// Version n is at position n - 1.
+pub type Subject { pub readonly versions: List<Version> = [] }
+
+pub type Request = register(Schema)
+pub type Change = add(number: Number, id: Id, schema: Schema)
+pub type Refusal = too_many_versions
+
+// What the client is told about a request that was accepted.
+pub type Receipt = version(id: Id, number: Number, outcome: Outcome)
+pub type Outcome = added | unchanged
+
+// There's no change if things are already as the client asked.
+pub data Decision { receipt: Receipt, change: Change? = none }
+
+pub fn Subject.new() -> Subject { Subject {} }
+
+pub fn Subject.decide(self, request: Request, next_id: Id) -> Decision {
+  match request {
+    :register(schema) => @decide_register(schema, next_id)
+  }
+}
+
+fn Subject.decide_register(self, schema: Schema, id: Id) -> Decision {
+  if @versions.find_where(version => version.schema == schema) is some(at) {
+    return Decision { receipt: :version(@versions[at].id, at + 1, :unchanged) }
+  }
+
+  if @versions.size >= max_versions { fail Refusal.too_many_versions }
+  number = @versions.size + 1
+  Decision { receipt: :version(id, number, :added), change: :add(number, id, schema) }
+}
+
+pub fn Subject.apply(edit self, take change: Change) {
+  match take change {
+    :add(_, id, schema) => @versions.push(Version { id, schema })
+  }
+}

@@ -1,0 +1,45 @@
+// Handles one connection: it reads each line, runs its command, and sends the reply.
+import net
+import tasks
+import server/listener
+import ./protocol { Command, max_line_size }
+import ./state { Shared }
+
+pub const options: listener.Options = listener.Options {
+  idle_timeout: 5m,
+  request_read_timeout: 30s,
+  shutdown_timeout: 4s,
+  files_per_connection: 0,
+  memory_per_connection: max_line_size,
+  limits: tasks.Limits { cpu: :per_slice(10s), memory: (1 << 20) + 32 * max_line_size },
+}
+
+pub fn handle_connection(edit connection: listener.Connection) {
+  loop {
+    connection.mark_idle()  // A shutdown doesn't wait for a connection that is between requests.
+    line = connection.read_line(max_line_size)
+    command = protocol.parse(line) catch reason {
+      connection.send("ERR {protocol.format_bad_line(reason)}\n")
+
+      // The client may be speaking another protocol, so its later lines mustn't run as commands.
+      if reason is :unknown_command { return }
+      continue
+    }
+
+    connection.send("{protocol.format_answer(run(command))}\n")
+  }
+}
+
+fn run(command: Command) -> state.Answer {
+  match command {
+    :submit(subject, request) => Shared.submit(subject, request)
+  }
+}
+
+pub fn send_goodbye(socket: net.Conn, reason: listener.EndReason) {
+  match reason {
+    :full => _ = Net.write(socket, "ERR busy\n")
+    :too_long => _ = Net.write(socket, "ERR line_too_long\n")
+    :draining | :idle | :stopped(_) | :closed | :aborted => {}
+  }
+}
