@@ -37,9 +37,30 @@ test "an identical schema gets the ID that it already has" {
   ]))
 }
 
+test "a version is fetched by its ID, or by its subject and number" {
+  with_server(() => converse("ann", [
+    ("REGISTER users name:string", "OK 1 1 added"),
+    ("REGISTER orders id:long", "OK 2 1 added"),
+    ("REGISTER orders note:string? id:long", "OK 3 2 added"),
+    ("ID 2", "OK 2 1 orders id:long"),
+    ("GET orders 1", "OK 2 1 orders id:long"),
+    ("GET orders latest", "OK 3 2 orders note:string? id:long"),
+    ("ID 4", "ERR missing"),
+    ("ID 9223372036854775807", "ERR missing"),
+    ("GET orders 3", "ERR missing"),
+    ("GET Orders 1", "ERR missing"),
+    ("GET refunds latest", "ERR missing"),
+  ]))
+}
+
 test "a command with bad arguments is told why, and the connection stays open" {
   with_server(() => converse("ann", [
     ("REGISTER", "ERR bad_arguments"),
+    ("GET orders", "ERR bad_arguments"),
+    ("ID 1 2", "ERR bad_arguments"),
+    ("GET orders 0", "ERR bad_number"),
+    ("ID -1", "ERR bad_number"),
+    ("ID 9223372036854775808", "ERR bad_number"),
     ("REGISTER a/b id:long", "ERR bad_subject"),
     ("REGISTER orders", "ERR no_fields"),
     ("REGISTER orders id:number", "ERR bad_field"),

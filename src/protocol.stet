@@ -1,25 +1,39 @@
 // The wire protocol, which README.md describes. A request is one line, and so is its reply.
+import ./registry { Found, Query }
 import ./schemas { Name }
 import ./state { Answer }
-import ./subjects { Refusal, Request }
+import ./subjects { Number, Refusal, Request }
 
 pub const max_line_size = 256 << 10  // This has room for the largest schema.
 
-pub type Command = submit(subject: Name, request: Request)
+pub type Command = submit(subject: Name, request: Request) | find(Query)
 
-pub type BadLine = unknown_command | bad_arguments | bad_subject | bad_schema(schemas.Invalid)
+pub type BadLine =
+  | unknown_command
+  | bad_arguments
+  | bad_subject
+  | bad_number
+  | bad_schema(schemas.Invalid)
 
 pub fn parse(line: [u8]) -> Command {
   words = (line.utf8() else fail BadLine.unknown_command).words().list()
   match words {
     ["REGISTER", subject, ..] =>
       :submit(parse_subject(subject), :register(parse_schema(words[2..])))
-    ["REGISTER", ..] => fail BadLine.bad_arguments
+    ["GET", subject, "latest"] => :find(:latest(parse_subject(subject)))
+    ["GET", subject, number] => :find(:by_number(parse_subject(subject), parse_number(number)))
+    ["ID", id] => :find(:by_id(parse_number(id)))
+    ["REGISTER" | "GET" | "ID", ..] => fail BadLine.bad_arguments
     else => fail BadLine.unknown_command
   }
 }
 
 fn parse_subject(word: Str) -> Name { Name.of(word) else fail BadLine.bad_subject }
+
+fn parse_number(word: Str) -> Number {
+  number = word.parse_digits(10) else fail BadLine.bad_number
+  Number.of(number) else fail BadLine.bad_number
+}
 
 fn parse_schema(words: [Str]) -> schemas.Schema {
   schemas.parse(words) catch reason { fail BadLine.bad_schema(reason) }
@@ -28,12 +42,15 @@ fn parse_schema(words: [Str]) -> schemas.Schema {
 pub fn format_answer(answer: Answer) -> Text {
   match answer {
     :accepted(:version(id, number, outcome)) => "OK {id} {number} {outcome.name}"
+    :found(Found { subject, number, version }) =>
+      "OK {version.id} {number} {subject} {schemas.format(version.schema)}"
     :refused(refusal) => "ERR {format_refusal(refusal)}"
   }
 }
 
 fn format_refusal(refusal: Refusal) -> Text {
   match refusal {
+    :missing => "missing"
     :too_many_versions => "too_many_versions"
   }
 }
@@ -43,6 +60,7 @@ pub fn format_bad_line(reason: BadLine) -> Text {
     :unknown_command => "unknown_command"
     :bad_arguments => "bad_arguments"
     :bad_subject => "bad_subject"
+    :bad_number => "bad_number"
     :bad_schema(invalid) => invalid.name
   }
 }

@@ -1,6 +1,6 @@
 // All the subjects, and the global IDs of their versions.
 import ./schemas { Name }
-import ./subjects { Change, Decision, Id, Number, Request, Subject }
+import ./subjects { Change, Decision, Id, Number, Refusal, Request, Subject, Version }
 
 data Place { subject: Name, number: Number }
 
@@ -12,6 +12,27 @@ pub type Registry {
 pub fn Registry.new() -> Registry { Registry {} }
 
 fn Registry.next_id(self) -> Id { @places.size + 1 }
+
+pub type Query = by_id(Id) | by_number(subject: Name, number: Number) | latest(subject: Name)
+pub data Found { subject: Name, number: Number, version: Version }
+
+pub fn Registry.find(self, query: Query) -> Found {
+  place = match query {
+    :by_id(id) => @places.get(id - 1) else fail Refusal.missing
+    :by_number(subject, number) => Place { subject, number }
+    :latest(subject) => Place { subject, number: @subject(subject).latest() }
+  }
+
+  Found {
+    subject: place.subject,
+    number: place.number,
+    version: @subject(place.subject).version(place.number),
+  }
+}
+
+fn Registry.subject(self, name: Name) -> read Subject {
+  @subjects.get(name) else fail Refusal.missing
+}
 
 // A subject needn't be created. One that has never been changed is like a new one.
 pub fn Registry.decide(self, name: Name, request: Request) -> Decision {

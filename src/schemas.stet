@@ -41,3 +41,10 @@ fn parse_field(word: Str) -> (Name, Field)? {
   holds = try Type.from_name(type_word.trim_suffix("?"))
   (try Name.of(name), Field { holds, is_optional: type_word.ends_with("?") })
 }
+
+// The reverse of `parse`.
+pub fn format(schema: Schema) -> Text {
+  schema
+    .map((name, field) => "{name}:{field.holds.name}{if field.is_optional { "?" } else { "" }}")
+    .join(" ")
+}

@@ -29,3 +29,12 @@ test "a schema has at most 1,000 fields, with names of at most 128 bytes" {
   expect parsed("{name}:int").size == 1
   expect parsed("{name}n:int") fails :bad_field
 }
+
+type Sample = List<(u8, Field)> where 1 <= it.size <= 20
+
+test "a schema reads back as it was written" (fields: Sample) {
+  var schema = Schema()
+  for (number, field) in fields { schema["f{number}"] = field }
+
+  expect parsed(format(schema)) == schema
+}

@@ -18,7 +18,7 @@ pub type Subject { pub readonly versions: List<Version> = [] }
 
 pub type Request = register(Schema)
 pub type Change = add(number: Number, id: Id, schema: Schema)
-pub type Refusal = too_many_versions
+pub type Refusal = missing | too_many_versions
 
 // What the client is told about a request that was accepted.
 pub type Receipt = version(id: Id, number: Number, outcome: Outcome)
@@ -28,6 +28,12 @@ pub type Outcome = added | unchanged
 pub data Decision { receipt: Receipt, change: Change? = none }
 
 pub fn Subject.new() -> Subject { Subject {} }
+
+pub fn Subject.version(self, number: Number) -> read Version {
+  @versions.get(number - 1) else fail Refusal.missing
+}
+
+pub fn Subject.latest(self) -> Number { Number.of(@versions.size) else fail Refusal.missing }
 
 pub fn Subject.decide(self, request: Request, next_id: Id) -> Decision {
   match request {

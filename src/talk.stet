@@ -33,6 +33,7 @@ pub fn handle_connection(edit connection: listener.Connection) {
 fn run(command: Command) -> state.Answer {
   match command {
     :submit(subject, request) => Shared.submit(subject, request)
+    :find(query) => Shared.find(query)
   }
 }
 
