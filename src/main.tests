@@ -53,6 +53,23 @@ test "a version is fetched by its ID, or by its subject and number" {
   ]))
 }
 
+test "a version that can't read older records is refused, and uses up no ID or number" {
+  with_server(() => converse("ann", [
+    ("REGISTER orders id:int", "OK 1 1 added"),
+    ("REGISTER orders id:int total:long", "ERR incompatible 1 2 total"),
+    ("REGISTER orders id:long total:long?", "OK 2 2 added"),
+    ("REGISTER orders id:int", "OK 1 1 unchanged"),
+  ]))
+}
+
+test "a new version is checked against every earlier one, and not just the latest" {
+  with_server(() => converse("ann", [
+    ("REGISTER orders id:long note:int?", "OK 1 1 added"),
+    ("REGISTER orders id:long", "OK 2 2 added"),
+    ("REGISTER orders id:long note:string?", "ERR incompatible 1 3 note"),
+  ]))
+}
+
 test "a command with bad arguments is told why, and the connection stays open" {
   with_server(() => converse("ann", [
     ("REGISTER", "ERR bad_arguments"),

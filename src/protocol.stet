@@ -2,7 +2,7 @@
 import ./registry { Found, Query }
 import ./schemas { Name }
 import ./state { Answer }
-import ./subjects { Number, Refusal, Request }
+import ./subjects { Conflict, Number, Refusal, Request }
 
 pub const max_line_size = 256 << 10  // This has room for the largest schema.
 
@@ -51,6 +51,7 @@ pub fn format_answer(answer: Answer) -> Text {
 fn format_refusal(refusal: Refusal) -> Text {
   match refusal {
     :missing => "missing"
+    :incompatible(Conflict { older, newer, field }) => "incompatible {older} {newer} {field}"
     :too_many_versions => "too_many_versions"
   }
 }

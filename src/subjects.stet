@@ -2,7 +2,8 @@
 //
 // A request is handled in two steps. `decide` judges it and edits nothing, and `apply` makes the
 // change that was decided on.
-import ./schemas { Schema }
+import ./compatibility { Mode, breaking_field }
+import ./schemas { Name, Schema }
 
 // This bounds the work of one request, which may look at every version of its subject.
 pub const max_versions = 1_000
@@ -13,12 +14,17 @@ pub type Number = Int where it >= 1
 
 pub data Version { id: Id, schema: Schema }
 
-// Version n is at position n - 1.
-pub type Subject { pub readonly versions: List<Version> = [] }
+pub type Subject {
+  pub readonly mode: Mode = :backward,
+  pub readonly versions: List<Version> = [],  // Version n is at position n - 1.
+}
+
+// Two versions that break a mode, and a field in which they do.
+pub data Conflict { older: Number, newer: Number, field: Name }
 
 pub type Request = register(Schema)
 pub type Change = add(number: Number, id: Id, schema: Schema)
-pub type Refusal = missing | too_many_versions
+pub type Refusal = missing | incompatible(Conflict) | too_many_versions
 
 // What the client is told about a request that was accepted.
 pub type Receipt = version(id: Id, number: Number, outcome: Outcome)
@@ -48,7 +54,19 @@ fn Subject.decide_register(self, schema: Schema, id: Id) -> Decision {
 
   if @versions.size >= max_versions { fail Refusal.too_many_versions }
   number = @versions.size + 1
+  if @conflict_with(number, schema) is some(conflict) { fail Refusal.incompatible(conflict) }
   Decision { receipt: :version(id, number, :added), change: :add(number, id, schema) }
+}
+
+// Checks `schema`, as the version with this number, against all the others.
+fn Subject.conflict_with(self, number: Number, schema: Schema) -> Conflict? {
+  for at, other in @versions {
+    if breaking_field(@mode, other.schema, schema) is some(field) {
+      return Conflict { older: at + 1, newer: number, field }
+    }
+  }
+
+  none
 }
 
 pub fn Subject.apply(edit self, take change: Change) {

@@ -1,0 +1,39 @@
+fn parsed(text: Str) -> Schema { schemas.parse(text.words().list()) }
+
+fn modes_satisfied(older: Str, newer: Str) -> Text {
+  (before, after) = (parsed(older), parsed(newer))
+  Mode.all
+    .filter(mode => breaking_field(mode, before, after) is none)
+    .map(mode => mode.word)
+    .join(" ")
+}
+
+test "each kind of edit satisfies just the modes that it should" {
+  for (older, newer, modes) in [
+    ("a:int", "a:int b:int?", "none backward forward full"),
+    ("a:int b:int?", "a:int", "none backward forward full"),
+    ("a:int", "a:int b:int", "none forward"),
+    ("a:int b:int", "a:int", "none backward"),
+    ("a:int", "a:int?", "none backward"),
+    ("a:int?", "a:int", "none forward"),
+    ("a:int", "a:long", "none backward"),
+    ("a:long", "a:int", "none forward"),
+    ("a:int?", "a:long", "none"),
+    ("a:int?", "a:string?", "none"),
+    ("a:int", "b:int", "none"),
+  ] {
+    expect (older, newer, modes_satisfied(older, newer)[..]) == (older, newer, modes)
+  }
+}
+
+test "a type only widens to one that holds all of its values" {
+  (from, to) = (each(Type.all).name, each(Type.all).name)
+  widenings = ["int long", "int double", "float double", "string bytes"]
+  is_backward = modes_satisfied("a:{from}", "a:{to}").contains("backward")
+  expect is_backward == (from == to or widenings.has("{from} {to}"))
+}
+
+test "the field that breaks the mode is named" {
+  expect breaking_field(:backward, parsed("a:int"), parsed("a:int b:int")) == "b"
+  expect breaking_field(:full, parsed("a:int c:int"), parsed("a:int b:int?")) == "c"
+}
