@@ -70,6 +70,46 @@ test "a new version is checked against every earlier one, and not just the lates
   ]))
 }
 
+test "each subject has its own mode, which can be set before its first version" {
+  with_server(() => converse("ann", [
+    ("MODE orders", "OK backward"),
+    ("MODE orders forward", "OK forward"),
+    ("MODE orders", "OK forward"),
+    ("MODE users", "OK backward"),
+    ("GET orders latest", "ERR missing"),
+    ("REGISTER orders id:long", "OK 1 1 added"),
+    ("REGISTER orders id:long total:long", "OK 2 2 added"),
+    ("REGISTER orders id:long note:string", "ERR incompatible 2 3 total"),
+    ("MODE orders none", "OK none"),
+    ("REGISTER orders id:bool", "OK 3 3 added"),
+  ]))
+}
+
+test "a mode is only tightened if the history satisfies it" {
+  with_server(() => converse("ann", [
+    ("MODE orders none", "OK none"),
+    ("REGISTER orders id:int", "OK 1 1 added"),
+    ("REGISTER orders id:long", "OK 2 2 added"),
+    ("MODE orders full", "ERR incompatible 1 2 id"),
+    ("MODE orders", "OK none"),
+    ("MODE orders backward", "OK backward"),
+    ("MODE orders forward", "ERR incompatible 1 2 id"),
+    ("MODE orders backward", "OK backward"),
+  ]))
+}
+
+test "tightening looks at every pair of versions, and not just neighbors" {
+  with_server(() => converse("ann", [
+    ("MODE orders none", "OK none"),
+    ("REGISTER orders id:long note:int?", "OK 1 1 added"),
+    ("REGISTER orders id:long", "OK 2 2 added"),
+    ("REGISTER orders id:long note:string?", "OK 3 3 added"),
+    ("MODE orders backward", "ERR incompatible 1 3 note"),
+    ("MODE orders forward", "ERR incompatible 1 3 note"),
+    ("MODE orders full", "ERR incompatible 1 3 note"),
+  ]))
+}
+
 test "a command with bad arguments is told why, and the connection stays open" {
   with_server(() => converse("ann", [
     ("REGISTER", "ERR bad_arguments"),
@@ -78,6 +118,8 @@ test "a command with bad arguments is told why, and the connection stays open" {
     ("GET orders 0", "ERR bad_number"),
     ("ID -1", "ERR bad_number"),
     ("ID 9223372036854775808", "ERR bad_number"),
+    ("MODE", "ERR bad_arguments"),
+    ("MODE orders strict", "ERR bad_mode"),
     ("REGISTER a/b id:long", "ERR bad_subject"),
     ("REGISTER orders", "ERR no_fields"),
     ("REGISTER orders id:number", "ERR bad_field"),

@@ -1,4 +1,5 @@
 // The wire protocol, which README.md describes. A request is one line, and so is its reply.
+import ./compatibility { Mode }
 import ./registry { Found, Query }
 import ./schemas { Name }
 import ./state { Answer }
@@ -6,13 +7,14 @@ import ./subjects { Conflict, Number, Refusal, Request }
 
 pub const max_line_size = 256 << 10  // This has room for the largest schema.
 
-pub type Command = submit(subject: Name, request: Request) | find(Query)
+pub type Command = submit(subject: Name, request: Request) | find(Query) | get_mode(subject: Name)
 
 pub type BadLine =
   | unknown_command
   | bad_arguments
   | bad_subject
   | bad_number
+  | bad_mode
   | bad_schema(schemas.Invalid)
 
 pub fn parse(line: [u8]) -> Command {
@@ -23,7 +25,9 @@ pub fn parse(line: [u8]) -> Command {
     ["GET", subject, "latest"] => :find(:latest(parse_subject(subject)))
     ["GET", subject, number] => :find(:by_number(parse_subject(subject), parse_number(number)))
     ["ID", id] => :find(:by_id(parse_number(id)))
-    ["REGISTER" | "GET" | "ID", ..] => fail BadLine.bad_arguments
+    ["MODE", subject] => :get_mode(parse_subject(subject))
+    ["MODE", subject, mode] => :submit(parse_subject(subject), :set_mode(parse_mode(mode)))
+    ["REGISTER" | "GET" | "ID" | "MODE", ..] => fail BadLine.bad_arguments
     else => fail BadLine.unknown_command
   }
 }
@@ -35,6 +39,10 @@ fn parse_number(word: Str) -> Number {
   Number.of(number) else fail BadLine.bad_number
 }
 
+fn parse_mode(word: Str) -> Mode {
+  Mode.all.first_where(mode => mode.word == word) else fail BadLine.bad_mode
+}
+
 fn parse_schema(words: [Str]) -> schemas.Schema {
   schemas.parse(words) catch reason { fail BadLine.bad_schema(reason) }
 }
@@ -42,6 +50,7 @@ fn parse_schema(words: [Str]) -> schemas.Schema {
 pub fn format_answer(answer: Answer) -> Text {
   match answer {
     :accepted(:version(id, number, outcome)) => "OK {id} {number} {outcome.name}"
+    :accepted(:mode(mode, _)) | :mode(mode) => "OK {mode.word}"
     :found(Found { subject, number, version }) =>
       "OK {version.id} {number} {subject} {schemas.format(version.schema)}"
     :refused(refusal) => "ERR {format_refusal(refusal)}"
@@ -62,6 +71,7 @@ pub fn format_bad_line(reason: BadLine) -> Text {
     :bad_arguments => "bad_arguments"
     :bad_subject => "bad_subject"
     :bad_number => "bad_number"
+    :bad_mode => "bad_mode"
     :bad_schema(invalid) => invalid.name
   }
 }

@@ -1,9 +1,11 @@
 // All the subjects, and the global IDs of their versions.
+import ./compatibility { Mode }
 import ./schemas { Name }
 import ./subjects { Change, Decision, Id, Number, Refusal, Request, Subject, Version }
 
 data Place { subject: Name, number: Number }
 
+// A subject needn't be created. One that has never been changed is like a new one.
 pub type Registry {
   subjects: Map<Name, Subject> = Map(),
   places: List<Place> = [],  // The version with ID n is at position n - 1.
@@ -34,16 +36,14 @@ fn Registry.subject(self, name: Name) -> read Subject {
   @subjects.get(name) else fail Refusal.missing
 }
 
-// A subject needn't be created. One that has never been changed is like a new one.
+pub fn Registry.mode(self, name: Name) -> Mode { @subjects.get(name)?.mode else Subject.new().mode }
+
 pub fn Registry.decide(self, name: Name, request: Request) -> Decision {
   subject = @subjects.get(name) else return Subject.new().decide(request, @next_id())
   subject.decide(request, @next_id())
 }
 
 pub fn Registry.apply(edit self, name: Name, take change: Change) {
-  match change {
-    :add(number, _, _) => @places.push(Place { subject: name, number })
-  }
-
+  if change is :add(number, _, _) { @places.push(Place { subject: name, number }) }
   @subjects.get_or_insert(name, Subject.new()).apply(change)
 }

@@ -22,12 +22,12 @@ pub type Subject {
 // Two versions that break a mode, and a field in which they do.
 pub data Conflict { older: Number, newer: Number, field: Name }
 
-pub type Request = register(Schema)
-pub type Change = add(number: Number, id: Id, schema: Schema)
+pub type Request = register(Schema) | set_mode(Mode)
+pub type Change = add(number: Number, id: Id, schema: Schema) | set_mode(Mode)
 pub type Refusal = missing | incompatible(Conflict) | too_many_versions
 
 // What the client is told about a request that was accepted.
-pub type Receipt = version(id: Id, number: Number, outcome: Outcome)
+pub type Receipt = version(id: Id, number: Number, outcome: Outcome) | mode(now: Mode, was: Mode)
 pub type Outcome = added | unchanged
 
 // There's no change if things are already as the client asked.
@@ -44,6 +44,7 @@ pub fn Subject.latest(self) -> Number { Number.of(@versions.size) else fail Refu
 pub fn Subject.decide(self, request: Request, next_id: Id) -> Decision {
   match request {
     :register(schema) => @decide_register(schema, next_id)
+    :set_mode(mode) => @decide_mode(mode)
   }
 }
 
@@ -56,6 +57,27 @@ fn Subject.decide_register(self, schema: Schema, id: Id) -> Decision {
   number = @versions.size + 1
   if @conflict_with(number, schema) is some(conflict) { fail Refusal.incompatible(conflict) }
   Decision { receipt: :version(id, number, :added), change: :add(number, id, schema) }
+}
+
+// Going from backward to forward loosens one way and tightens the other, so every change is
+// checked.
+fn Subject.decide_mode(self, mode: Mode) -> Decision {
+  receipt: Receipt = :mode(mode, @mode)
+  if mode == @mode { return Decision { receipt } }
+  if @conflict_under(mode) is some(conflict) { fail Refusal.incompatible(conflict) }
+  Decision { receipt, change: :set_mode(mode) }
+}
+
+fn Subject.conflict_under(self, mode: Mode) -> Conflict? {
+  for newer_at, newer in @versions {
+    for older_at, older in @versions[..newer_at] {
+      if breaking_field(mode, older.schema, newer.schema) is some(field) {
+        return Conflict { older: older_at + 1, newer: newer_at + 1, field }
+      }
+    }
+  }
+
+  none
 }
 
 // Checks `schema`, as the version with this number, against all the others.
@@ -72,5 +94,6 @@ fn Subject.conflict_with(self, number: Number, schema: Schema) -> Conflict? {
 pub fn Subject.apply(edit self, take change: Change) {
   match take change {
     :add(_, id, schema) => @versions.push(Version { id, schema })
+    :set_mode(mode) => @mode = mode
   }
 }

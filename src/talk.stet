@@ -34,6 +34,7 @@ fn run(command: Command) -> state.Answer {
   match command {
     :submit(subject, request) => Shared.submit(subject, request)
     :find(query) => Shared.find(query)
+    :get_mode(subject) => Shared.mode(subject)
   }
 }
 
