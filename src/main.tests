@@ -42,9 +42,9 @@ test "a version is fetched by its ID, or by its subject and number" {
     ("REGISTER users name:string", "OK 1 1 added"),
     ("REGISTER orders id:long", "OK 2 1 added"),
     ("REGISTER orders note:string? id:long", "OK 3 2 added"),
-    ("ID 2", "OK 2 1 orders id:long"),
-    ("GET orders 1", "OK 2 1 orders id:long"),
-    ("GET orders latest", "OK 3 2 orders note:string? id:long"),
+    ("ID 2", "OK 2 1 live orders id:long"),
+    ("GET orders 1", "OK 2 1 live orders id:long"),
+    ("GET orders latest", "OK 3 2 live orders note:string? id:long"),
     ("ID 4", "ERR missing"),
     ("ID 9223372036854775807", "ERR missing"),
     ("GET orders 3", "ERR missing"),
@@ -110,6 +110,51 @@ test "tightening looks at every pair of versions, and not just neighbors" {
   ]))
 }
 
+test "a deleted version keeps its ID and number, and can be restored" {
+  with_server(() => converse("ann", [
+    ("REGISTER orders id:int", "OK 1 1 added"),
+    ("REGISTER orders id:long", "OK 2 2 added"),
+    ("DELETE orders 2", "OK 2 2 deleted"),
+    ("DELETE orders 2", "OK 2 2 unchanged"),
+    ("GET orders 2", "ERR deleted"),
+    ("ID 2", "OK 2 2 deleted orders id:long"),
+    ("GET orders latest", "OK 1 1 live orders id:int"),
+    ("DELETE orders 1", "OK 1 1 deleted"),
+    ("GET orders latest", "ERR missing"),
+    ("REGISTER orders id:long?", "OK 3 3 added"),
+    ("RESTORE orders 2", "OK 2 2 restored"),
+    ("RESTORE orders 2", "OK 2 2 unchanged"),
+    ("GET orders 2", "OK 2 2 live orders id:long"),
+    ("DELETE orders 4", "ERR missing"),
+    ("RESTORE users 1", "ERR missing"),
+  ]))
+}
+
+test "deleting a version and restoring it doesn't get around the mode" {
+  with_server(() => converse("ann", [
+    ("REGISTER orders id:int", "OK 1 1 added"),
+    ("DELETE orders 1", "OK 1 1 deleted"),
+    ("REGISTER orders id:string", "OK 2 2 added"),
+    ("RESTORE orders 1", "ERR incompatible 1 2 id"),
+    ("REGISTER orders id:int", "ERR incompatible 1 2 id"),
+    ("DELETE orders 2", "OK 2 2 deleted"),
+    ("REGISTER orders id:int", "OK 1 1 restored"),
+    ("RESTORE orders 2", "ERR incompatible 1 2 id"),
+  ]))
+}
+
+test "a deleted version doesn't block a tighter mode, which then keeps it out" {
+  with_server(() => converse("ann", [
+    ("REGISTER orders id:int", "OK 1 1 added"),
+    ("REGISTER orders id:long", "OK 2 2 added"),
+    ("DELETE orders 1", "OK 1 1 deleted"),
+    ("MODE orders full", "OK full"),
+    ("RESTORE orders 1", "ERR incompatible 1 2 id"),
+    ("MODE orders backward", "OK backward"),
+    ("RESTORE orders 1", "OK 1 1 restored"),
+  ]))
+}
+
 test "a command with bad arguments is told why, and the connection stays open" {
   with_server(() => converse("ann", [
     ("REGISTER", "ERR bad_arguments"),
@@ -120,6 +165,8 @@ test "a command with bad arguments is told why, and the connection stays open" {
     ("ID 9223372036854775808", "ERR bad_number"),
     ("MODE", "ERR bad_arguments"),
     ("MODE orders strict", "ERR bad_mode"),
+    ("DELETE orders", "ERR bad_arguments"),
+    ("RESTORE orders latest", "ERR bad_number"),
     ("REGISTER a/b id:long", "ERR bad_subject"),
     ("REGISTER orders", "ERR no_fields"),
     ("REGISTER orders id:number", "ERR bad_field"),

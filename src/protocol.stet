@@ -27,7 +27,9 @@ pub fn parse(line: [u8]) -> Command {
     ["ID", id] => :find(:by_id(parse_number(id)))
     ["MODE", subject] => :get_mode(parse_subject(subject))
     ["MODE", subject, mode] => :submit(parse_subject(subject), :set_mode(parse_mode(mode)))
-    ["REGISTER" | "GET" | "ID" | "MODE", ..] => fail BadLine.bad_arguments
+    ["DELETE", subject, number] => :submit(parse_subject(subject), :delete(parse_number(number)))
+    ["RESTORE", subject, number] => :submit(parse_subject(subject), :restore(parse_number(number)))
+    ["REGISTER" | "GET" | "ID" | "MODE" | "DELETE" | "RESTORE", ..] => fail BadLine.bad_arguments
     else => fail BadLine.unknown_command
   }
 }
@@ -51,8 +53,10 @@ pub fn format_answer(answer: Answer) -> Text {
   match answer {
     :accepted(:version(id, number, outcome)) => "OK {id} {number} {outcome.name}"
     :accepted(:mode(mode, _)) | :mode(mode) => "OK {mode.word}"
-    :found(Found { subject, number, version }) =>
-      "OK {version.id} {number} {subject} {schemas.format(version.schema)}"
+    :found(Found { subject, number, version }) => {
+      status = if version.is_live { "live" } else { "deleted" }
+      "OK {version.id} {number} {status} {subject} {schemas.format(version.schema)}"
+    }
     :refused(refusal) => "ERR {format_refusal(refusal)}"
   }
 }
@@ -60,6 +64,7 @@ pub fn format_answer(answer: Answer) -> Text {
 fn format_refusal(refusal: Refusal) -> Text {
   match refusal {
     :missing => "missing"
+    :deleted => "deleted"
     :incompatible(Conflict { older, newer, field }) => "incompatible {older} {newer} {field}"
     :too_many_versions => "too_many_versions"
   }

@@ -25,11 +25,10 @@ pub fn Registry.find(self, query: Query) -> Found {
     :latest(subject) => Place { subject, number: @subject(subject).latest() }
   }
 
-  Found {
-    subject: place.subject,
-    number: place.number,
-    version: @subject(place.subject).version(place.number),
-  }
+  // Records that were written with a deleted version still carry its ID, and have to be read.
+  version = @subject(place.subject).version(place.number)
+  if not version.is_live and query is not :by_id(_) { fail Refusal.deleted }
+  Found { subject: place.subject, number: place.number, version }
 }
 
 fn Registry.subject(self, name: Name) -> read Subject {

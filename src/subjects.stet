@@ -12,7 +12,7 @@ pub const max_versions = 1_000
 pub type Id = Int where it >= 1
 pub type Number = Int where it >= 1
 
-pub data Version { id: Id, schema: Schema }
+pub data Version { id: Id, schema: Schema, is_live: Bool = true }
 
 pub type Subject {
   pub readonly mode: Mode = :backward,
@@ -22,13 +22,19 @@ pub type Subject {
 // Two versions that break a mode, and a field in which they do.
 pub data Conflict { older: Number, newer: Number, field: Name }
 
-pub type Request = register(Schema) | set_mode(Mode)
-pub type Change = add(number: Number, id: Id, schema: Schema) | set_mode(Mode)
-pub type Refusal = missing | incompatible(Conflict) | too_many_versions
+pub type Request = register(Schema) | set_mode(Mode) | delete(Number) | restore(Number)
+
+pub type Change =
+  | add(number: Number, id: Id, schema: Schema)
+  | set_mode(Mode)
+  | delete(Number)
+  | restore(Number)
+
+pub type Refusal = missing | deleted | incompatible(Conflict) | too_many_versions
 
 // What the client is told about a request that was accepted.
 pub type Receipt = version(id: Id, number: Number, outcome: Outcome) | mode(now: Mode, was: Mode)
-pub type Outcome = added | unchanged
+pub type Outcome = added | deleted | restored | unchanged
 
 // There's no change if things are already as the client asked.
 pub data Decision { receipt: Receipt, change: Change? = none }
@@ -39,24 +45,52 @@ pub fn Subject.version(self, number: Number) -> read Version {
   @versions.get(number - 1) else fail Refusal.missing
 }
 
-pub fn Subject.latest(self) -> Number { Number.of(@versions.size) else fail Refusal.missing }
+pub fn Subject.latest(self) -> Number {
+  at = @versions.find_last_where(version => version.is_live) else fail Refusal.missing
+  at + 1
+}
 
 pub fn Subject.decide(self, request: Request, next_id: Id) -> Decision {
   match request {
     :register(schema) => @decide_register(schema, next_id)
     :set_mode(mode) => @decide_mode(mode)
+    :delete(number) => @decide_delete(number)
+    :restore(number) => @decide_restore(number)
   }
 }
 
 fn Subject.decide_register(self, schema: Schema, id: Id) -> Decision {
   if @versions.find_where(version => version.schema == schema) is some(at) {
-    return Decision { receipt: :version(@versions[at].id, at + 1, :unchanged) }
+    return @decide_restore(at + 1)  // That leaves a live version as it is.
   }
 
   if @versions.size >= max_versions { fail Refusal.too_many_versions }
   number = @versions.size + 1
   if @conflict_with(number, schema) is some(conflict) { fail Refusal.incompatible(conflict) }
   Decision { receipt: :version(id, number, :added), change: :add(number, id, schema) }
+}
+
+fn Subject.decide_delete(self, number: Number) -> Decision {
+  version = @version(number)
+  if not version.is_live {
+    return Decision { receipt: :version(version.id, number, :unchanged) }
+  }
+
+  Decision { receipt: :version(version.id, number, :deleted), change: :delete(number) }
+}
+
+// Other versions may have been added, and the mode tightened, while this one was deleted.
+fn Subject.decide_restore(self, number: Number) -> Decision {
+  version = @version(number)
+  if version.is_live {
+    return Decision { receipt: :version(version.id, number, :unchanged) }
+  }
+
+  if @conflict_with(number, version.schema) is some(conflict) {
+    fail Refusal.incompatible(conflict)
+  }
+
+  Decision { receipt: :version(version.id, number, :restored), change: :restore(number) }
 }
 
 // Going from backward to forward loosens one way and tightens the other, so every change is
@@ -71,6 +105,7 @@ fn Subject.decide_mode(self, mode: Mode) -> Decision {
 fn Subject.conflict_under(self, mode: Mode) -> Conflict? {
   for newer_at, newer in @versions {
     for older_at, older in @versions[..newer_at] {
+      if not older.is_live or not newer.is_live { continue }
       if breaking_field(mode, older.schema, newer.schema) is some(field) {
         return Conflict { older: older_at + 1, newer: newer_at + 1, field }
       }
@@ -80,11 +115,16 @@ fn Subject.conflict_under(self, mode: Mode) -> Conflict? {
   none
 }
 
-// Checks `schema`, as the version with this number, against all the others.
+// Checks `schema`, as the version with this number, against all the live ones.
 fn Subject.conflict_with(self, number: Number, schema: Schema) -> Conflict? {
   for at, other in @versions {
-    if breaking_field(@mode, other.schema, schema) is some(field) {
-      return Conflict { older: at + 1, newer: number, field }
+    if not other.is_live { continue }
+    if at + 1 < number {
+      if breaking_field(@mode, other.schema, schema) is some(field) {
+        return Conflict { older: at + 1, newer: number, field }
+      }
+    } else if breaking_field(@mode, schema, other.schema) is some(field) {
+      return Conflict { older: number, newer: at + 1, field }
     }
   }
 
@@ -95,5 +135,7 @@ pub fn Subject.apply(edit self, take change: Change) {
   match take change {
     :add(_, id, schema) => @versions.push(Version { id, schema })
     :set_mode(mode) => @mode = mode
+    :delete(number) => @versions[number - 1].is_live = false
+    :restore(number) => @versions[number - 1].is_live = true
   }
 }
