@@ -1,15 +1,18 @@
-// registry --listen HOST:PORT
+// registry --listen HOST:PORT [--data DIR]
 //
 // A schema registry with its own line protocol. README.md lists the commands.
 import cli
 import net
+import system
 import tasks
 import server/listener
+import server/wal
 import ./state { Shared, State }
 import ./talk
 
 data Options is cli.Cli {
   listen: net.Address,  // where clients connect
+  data: cli.File?,      // the folder that holds the journal (data by default)
 }
 
 fn serve(address: net.Address) -> Bool {
@@ -23,10 +26,22 @@ fn serve(address: net.Address) -> Bool {
   )
 }
 
-// The exit code is 2 for a bad option, and 1 for any other failure.
+// The exit code is 2 for a bad option, 3 if the journal is in use, 4 if it's damaged, and 1 for any
+// other failure.
 fn main() {
+  system.private_file_modes()  // so that this machine's other users can't read the journal
   options = cli.read<Options>("registry")
-  with Shared = State.new() {
-    if not serve(options.listen) { tasks.quit(1) }
+  folder: Path = options.data?.path() else "data"
+
+  var replayed = State.new()
+  var journal = wal.open(folder, "journal", record => replayed.replay(record))
+  journal.disable_checkpoints()  // The journal is the registry's history, so all of it is kept.
+
+  with wal.Wal = edit journal {
+    with Shared = take replayed {
+      has_listened =
+        tasks.cancel_when(() => serve(options.listen), () => wal.run_writer(_ => false, _ => false))
+      if not has_listened { tasks.quit(1) }
+    }
   }
 }

@@ -1,5 +1,8 @@
 // These tests run the real main on a simulated network, disk and clock.
-import server/scenarios { checkpoint, send_sigterm, write_bytes }
+import tasks
+import server/scenarios {
+  checkpoint, kill, power_loss, send_sigterm, set_disk_fault, start, wait, write_bytes,
+}
 
 with scenarios
 
@@ -199,5 +202,92 @@ test "a shutdown doesn't wait for an idle client" {
     send_sigterm()
     expect since.exit_codes() == [0]
     expect checkpoint().at - since.at < 1000
+  })
+}
+
+// ## The journal
+
+type Ending = shutdown | kill | power_loss
+
+fn restart_after(ending: Ending) {
+  match ending {
+    :shutdown => send_sigterm()
+    :kill => kill()
+    :power_loss => power_loss()
+  }
+
+  start([])
+}
+
+test "a restart brings back every ID, number, mode and deletion" {
+  with_server(() => {
+    converse("before", [
+      ("MODE users none", "OK none"),
+      ("REGISTER users name:string", "OK 1 1 added"),
+      ("REGISTER orders note:string? id:int", "OK 2 1 added"),
+      ("REGISTER orders id:bool", "ERR incompatible 1 2 id"),
+      ("REGISTER users name:int", "OK 3 2 added"),
+      ("DELETE orders 1", "OK 2 1 deleted"),
+      ("RESTORE orders 1", "OK 2 1 restored"),
+      ("DELETE users 2", "OK 3 2 deleted"),
+      ("MODE users full", "OK full"),
+    ])
+
+    restart_after(each(Ending.all))
+    converse("after", [
+      ("ID 1", "OK 1 1 live users name:string"),
+      ("ID 2", "OK 2 1 live orders note:string? id:int"),
+      ("ID 3", "OK 3 2 deleted users name:int"),
+      ("MODE users", "OK full"),
+      ("REGISTER orders id:int note:string?", "OK 2 1 unchanged"),
+      ("REGISTER users name:string age:int?", "OK 4 3 added"),
+    ])
+  })
+}
+
+test "a change that the disk has no room for isn't made, and fetches go on" {
+  with_server(() => {
+    expect send("ann", "REGISTER orders id:int") == "OK 1 1 added"
+    set_disk_fault(:full)
+    converse("ann", [
+      ("REGISTER orders id:long", "ERR not_saved"),
+      ("DELETE orders 1", "ERR not_saved"),
+      ("GET orders latest", "OK 1 1 live orders id:int"),
+    ])
+
+    set_disk_fault(:ok)
+    wait(5s)
+    expect send("ann", "REGISTER users id:int") == "OK 2 1 added"
+  })
+}
+
+test "nobody is shown an ID that isn't on disk yet" {
+  with_server(() => {
+    expect send("ann", "REGISTER orders id:int") == "OK 1 1 added"
+    set_disk_fault(:error)
+    expect send("ann", "REGISTER orders id:long") == "ERR unconfirmed"
+    expect send("bo", "ID 2") == "ERR unconfirmed"
+    expect send("bo", "REGISTER orders id:long") == "ERR unconfirmed"
+
+    set_disk_fault(:ok)
+    wait(1m)
+    expect send("ann", "REGISTER orders id:long") == "OK 2 2 unchanged"
+    restart_after(:power_loss)
+    expect send("cy", "ID 2") == "OK 2 2 live orders id:long"
+  })
+}
+
+test "a shutdown waits for a change that has begun" {
+  with_server(() => {
+    expect send("ann", "REGISTER orders id:int") == "OK 1 1 added"
+    set_disk_fault(:slow(1s))
+    (reply, _) = tasks.all(
+      () => send("ann", "REGISTER orders id:long"),
+      () => {
+        wait(100ms)
+        send_sigterm()
+      },
+    )
+    expect reply == "OK 2 2 added"
   })
 }

@@ -58,6 +58,8 @@ pub fn format_answer(answer: Answer) -> Text {
       "OK {version.id} {number} {status} {subject} {schemas.format(version.schema)}"
     }
     :refused(refusal) => "ERR {format_refusal(refusal)}"
+    :not_saved => "ERR not_saved"
+    :unconfirmed => "ERR unconfirmed"
   }
 }
 

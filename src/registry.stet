@@ -1,7 +1,13 @@
 // All the subjects, and the global IDs of their versions.
+import bytes { Bytes }
 import ./compatibility { Mode }
 import ./schemas { Name }
 import ./subjects { Change, Decision, Id, Number, Refusal, Request, Subject, Version }
+
+// A record of the journal. It holds the ID and number that the client was told, so that a replay
+// never has to work them out or judge the change again.
+pub data Entry { subject: Name, change: Change }
+pub Entry is Bytes { is_saved = true }
 
 data Place { subject: Name, number: Number }
 
@@ -42,7 +48,21 @@ pub fn Registry.decide(self, name: Name, request: Request) -> Decision {
   subject.decide(request, @next_id())
 }
 
-pub fn Registry.apply(edit self, name: Name, take change: Change) {
-  if change is :add(number, _, _) { @places.push(Place { subject: name, number }) }
-  @subjects.get_or_insert(name, Subject.new()).apply(change)
+// Whether an entry can come next. One that adds a version has to have the next ID and number.
+pub fn Registry.fits(self, entry: Entry) -> Bool {
+  if entry.change is :add(_, id, _) and id != @next_id() { return false }
+  subject = @subjects.get(entry.subject) else return Subject.new().fits(entry.change)
+  subject.fits(entry.change)
+}
+
+pub fn Registry.would_grow(self, entry: Entry) -> Bool {
+  entry.change is :add(_, _, _) or not @subjects.has(entry.subject)
+}
+
+pub fn Registry.apply(edit self, take entry: Entry) {
+  require @fits(entry)
+
+  Entry { subject, change } = take entry
+  if change is :add(number, _, _) { @places.push(Place { subject, number }) }
+  @subjects.get_or_insert(subject, Subject.new()).apply(change)
 }

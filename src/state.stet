@@ -1,7 +1,11 @@
-// The registry that all connections share. No other task runs during one of its methods, so each
-// request is judged and applied in one step.
+// The registry that all connections share, and its journal. No other task runs during one of
+// State's methods, so a request is judged, journaled and applied in one step, and the journal has
+// the changes in the order in which they were made.
+import bytes
+import server/config
+import server/wal
 import ./compatibility { Mode }
-import ./registry { Found, Query, Registry }
+import ./registry { Entry, Found, Query, Registry }
 import ./schemas { Name }
 import ./subjects { Receipt, Refusal, Request }
 
@@ -11,11 +15,38 @@ pub type State { registry: Registry }
 
 pub fn State.new() -> State { State { registry: Registry.new() } }
 
-pub type Answer = accepted(Receipt) | found(Found) | mode(Mode) | refused(Refusal)
+pub type Answer =
+  | accepted(Receipt)
+  | found(Found)
+  | mode(Mode)
+  | refused(Refusal)
+  | not_saved    // There's no memory for the change, or the journal refused it. Nothing was done.
+  | unconfirmed  // The journal couldn't be synced. A change may or may not survive.
 
+// Applies a record of the journal at startup. Returns false if it can't be the next one.
+pub fn State.replay(edit self, record: [u8]) -> Bool {
+  entry = bytes.try_decode<Entry>(record) else return false
+  if not @registry.fits(entry) { return false }
+  @registry.apply(entry)
+  true
+}
+
+// The journal isn't synced yet when this returns, so the answer isn't safe to send.
 pub fn State.submit(edit self, subject: Name, request: Request) -> Answer {
   decision = @registry.decide(subject, request) catch refusal { return :refused(refusal) }
-  if decision.change is some(change) { @registry.apply(subject, change) }
+  change = decision.change else return :accepted(decision.receipt)
+  entry = Entry { subject, change }
+  if @registry.would_grow(entry) and not config.has_memory_for_growth() {
+    Log.line("there's no memory for another version or subject")
+    return :not_saved
+  }
+
+  _ = wal.write(bytes.encode(entry)) catch e {
+    Log.line("can't write to the journal: {e}")
+    return :not_saved
+  }
+
+  @registry.apply(entry)
   :accepted(decision.receipt)
 }
 

@@ -15,6 +15,7 @@ pub type Number = Int where it >= 1
 pub data Version { id: Id, schema: Schema, is_live: Bool = true }
 
 pub type Subject {
+  // The journal relies on this default, and doesn't record it.
   pub readonly mode: Mode = :backward,
   pub readonly versions: List<Version> = [],  // Version n is at position n - 1.
 }
@@ -131,7 +132,18 @@ fn Subject.conflict_with(self, number: Number, schema: Schema) -> Conflict? {
   none
 }
 
+// Whether a change can follow this history at all. It doesn't judge compatibility.
+pub fn Subject.fits(self, change: Change) -> Bool {
+  match change {
+    :add(number, _, _) => number == @versions.size + 1
+    :set_mode(_) => true
+    :delete(number) | :restore(number) => number <= @versions.size
+  }
+}
+
 pub fn Subject.apply(edit self, take change: Change) {
+  require @fits(change)
+
   match take change {
     :add(_, id, schema) => @versions.push(Version { id, schema })
     :set_mode(mode) => @mode = mode

@@ -2,8 +2,9 @@
 import net
 import tasks
 import server/listener
+import server/wal
 import ./protocol { Command, max_line_size }
-import ./state { Shared }
+import ./state { Answer, Shared }
 
 pub const options: listener.Options = listener.Options {
   idle_timeout: 5m,
@@ -26,16 +27,22 @@ pub fn handle_connection(edit connection: listener.Connection) {
       continue
     }
 
+    // Earlier replies in a pipeline shouldn't be held back while this one waits for the disk.
+    if command is :submit(_, _) { connection.flush() }
     connection.send("{protocol.format_answer(run(command))}\n")
   }
 }
 
-fn run(command: Command) -> state.Answer {
-  match command {
+fn run(command: Command) -> Answer {
+  answer = match command {
     :submit(subject, request) => Shared.submit(subject, request)
     :find(query) => Shared.find(query)
     :get_mode(subject) => Shared.mode(subject)
   }
+
+  // Even a fetch or a refusal waits, since it may rest on another client's change that isn't on
+  // disk yet. If that were lost, an ID that this client has seen could go to another schema.
+  if answer is :not_saved or wal.wait_synced(wal.last_seq()) { answer } else { :unconfirmed }
 }
 
 pub fn send_goodbye(socket: net.Conn, reason: listener.EndReason) {
