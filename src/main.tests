@@ -205,6 +205,44 @@ test "a shutdown doesn't wait for an idle client" {
   })
 }
 
+test "each registration, refusal and mode change is logged with its subject and version" {
+  with_server(() => {
+    since = checkpoint()
+    for request in [
+      "REGISTER orders id:int",
+      "REGISTER orders id:int",
+      "REGISTER orders id:bool",
+      "GET orders 1",
+      "MODE orders none",
+      "REGISTER orders id:bool",
+      "MODE orders full",
+      "DELETE orders 1",
+      "RESTORE orders 1",
+      "RESTORE orders 9",
+      "REGISTER orders id:what",
+      "AUTH hunter2",
+    ] {
+      _ = send("ann", request)
+    }
+
+    expect since.log_lines()
+        .filter(line => line.starts_with("info: ") or line.starts_with("warn: "))
+      == [
+        `info: registration subject="orders" version=1 id=1 outcome="added"`,
+        `info: registration subject="orders" version=1 id=1 outcome="unchanged"`,
+        `warn: registration refused subject="orders" version=2 reply="ERR incompatible 1 2 id"`,
+        `info: mode change subject="orders" version=1 from="backward" to="none"`,
+        `info: registration subject="orders" version=2 id=2 outcome="added"`,
+        `warn: mode change refused subject="orders" version=2 to="full" reply="ERR incompatible 1 2 id"`,
+        `info: deletion subject="orders" version=1 id=1 outcome="deleted"`,
+        `info: restore subject="orders" version=1 id=1 outcome="restored"`,
+        `warn: restore refused subject="orders" version=9 reply="ERR missing"`,
+        `warn: line refused reason="bad_field" line="REGISTER orders id:what"`,
+        `warn: line refused reason="unknown_command"`,
+      ]
+  })
+}
+
 // ## The journal
 
 type Ending = shutdown | kill | power_loss

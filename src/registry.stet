@@ -1,6 +1,5 @@
 // All the subjects, and the global IDs of their versions.
 import bytes { Bytes }
-import ./compatibility { Mode }
 import ./schemas { Name }
 import ./subjects { Change, Decision, Id, Number, Refusal, Request, Subject, Version }
 
@@ -11,13 +10,17 @@ pub Entry is Bytes { is_saved = true }
 
 data Place { subject: Name, number: Number }
 
-// A subject needn't be created. One that has never been changed is like a new one.
 pub type Registry {
   subjects: Map<Name, Subject> = Map(),
   places: List<Place> = [],  // The version with ID n is at position n - 1.
 }
 
 pub fn Registry.new() -> Registry { Registry {} }
+
+const untouched = Subject.new()
+
+// A subject needn't be created. One that has never been changed is like a new one.
+pub fn Registry.subject(self, name: Name) -> read Subject { @subjects.get(name) else untouched }
 
 fn Registry.next_id(self) -> Id { @places.size + 1 }
 
@@ -37,22 +40,14 @@ pub fn Registry.find(self, query: Query) -> Found {
   Found { subject: place.subject, number: place.number, version }
 }
 
-fn Registry.subject(self, name: Name) -> read Subject {
-  @subjects.get(name) else fail Refusal.missing
-}
-
-pub fn Registry.mode(self, name: Name) -> Mode { @subjects.get(name)?.mode else Subject.new().mode }
-
 pub fn Registry.decide(self, name: Name, request: Request) -> Decision {
-  subject = @subjects.get(name) else return Subject.new().decide(request, @next_id())
-  subject.decide(request, @next_id())
+  @subject(name).decide(request, @next_id())
 }
 
 // Whether an entry can come next. One that adds a version has to have the next ID and number.
 pub fn Registry.fits(self, entry: Entry) -> Bool {
   if entry.change is :add(_, id, _) and id != @next_id() { return false }
-  subject = @subjects.get(entry.subject) else return Subject.new().fits(entry.change)
-  subject.fits(entry.change)
+  @subject(entry.subject).fits(entry.change)
 }
 
 pub fn Registry.would_grow(self, entry: Entry) -> Bool {

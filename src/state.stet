@@ -9,7 +9,7 @@ import ./registry { Entry, Found, Query, Registry }
 import ./schemas { Name }
 import ./subjects { Receipt, Refusal, Request }
 
-pub shared port Shared = State { submit, find, mode }
+pub shared port Shared = State { submit, find, mode, version_concerned }
 
 pub type State { registry: Registry }
 
@@ -54,4 +54,8 @@ pub fn State.find(self, query: Query) -> Answer {
   :found(@registry.find(query) catch refusal { return :refused(refusal) })
 }
 
-pub fn State.mode(self, subject: Name) -> Answer { :mode(@registry.mode(subject)) }
+pub fn State.mode(self, subject: Name) -> Answer { :mode(@registry.subject(subject).mode) }
+
+pub fn State.version_concerned(self, subject: Name, request: Request) -> Int {
+  @registry.subject(subject).version_concerned(request)
+}

@@ -51,6 +51,21 @@ pub fn Subject.latest(self) -> Number {
   at + 1
 }
 
+// The version that a request is about, for the log. For a new schema it's the number that it would
+// get, and for a mode it's the highest number so far, or 0.
+pub fn Subject.version_concerned(self, request: Request) -> Int {
+  match request {
+    :register(schema) => @number_of(schema) else (@versions.size + 1)
+    :set_mode(_) => @versions.size
+    :delete(number) | :restore(number) => number
+  }
+}
+
+fn Subject.number_of(self, schema: Schema) -> Number? {
+  at = try @versions.find_where(version => version.schema == schema)
+  at + 1
+}
+
 pub fn Subject.decide(self, request: Request, next_id: Id) -> Decision {
   match request {
     :register(schema) => @decide_register(schema, next_id)
@@ -61,9 +76,8 @@ pub fn Subject.decide(self, request: Request, next_id: Id) -> Decision {
 }
 
 fn Subject.decide_register(self, schema: Schema, id: Id) -> Decision {
-  if @versions.find_where(version => version.schema == schema) is some(at) {
-    return @decide_restore(at + 1)  // That leaves a live version as it is.
-  }
+  // Restoring leaves a live version as it is.
+  if @number_of(schema) is some(existing) { return @decide_restore(existing) }
 
   if @versions.size >= max_versions { fail Refusal.too_many_versions }
   number = @versions.size + 1

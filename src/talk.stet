@@ -3,6 +3,7 @@ import net
 import tasks
 import server/listener
 import server/wal
+import ./activity
 import ./protocol { Command, max_line_size }
 import ./state { Answer, Shared }
 
@@ -20,6 +21,7 @@ pub fn handle_connection(edit connection: listener.Connection) {
     connection.mark_idle()  // A shutdown doesn't wait for a connection that is between requests.
     line = connection.read_line(max_line_size)
     command = protocol.parse(line) catch reason {
+      activity.log_bad_line(line, reason)
       connection.send("ERR {protocol.format_bad_line(reason)}\n")
 
       // The client may be speaking another protocol, so its later lines mustn't run as commands.
@@ -34,14 +36,21 @@ pub fn handle_connection(edit connection: listener.Connection) {
 }
 
 fn run(command: Command) -> Answer {
-  answer = match command {
-    :submit(subject, request) => Shared.submit(subject, request)
-    :find(query) => Shared.find(query)
-    :get_mode(subject) => Shared.mode(subject)
+  match command {
+    :submit(subject, request) => {
+      version = Shared.version_concerned(subject, request)
+      answer = once_on_disk(Shared.submit(subject, request))
+      activity.log_request(subject, version, request, answer)
+      answer
+    }
+    :find(query) => once_on_disk(Shared.find(query))
+    :get_mode(subject) => once_on_disk(Shared.mode(subject))
   }
+}
 
-  // Even a fetch or a refusal waits, since it may rest on another client's change that isn't on
-  // disk yet. If that were lost, an ID that this client has seen could go to another schema.
+// Even a fetch or a refusal waits, since it may rest on another client's change that isn't on disk
+// yet. If that were lost, an ID that this client has seen could go to another schema.
+fn once_on_disk(take answer: Answer) -> Answer {
   if answer is :not_saved or wal.wait_synced(wal.last_seq()) { answer } else { :unconfirmed }
 }
 

@@ -1,0 +1,44 @@
+// The log of what clients asked to change, and what came of it.
+import logging
+import ./protocol { BadLine }
+import ./schemas { Name }
+import ./state { Answer }
+import ./subjects { Request }
+
+pub fn log_request(subject: Name, version: Int, request: Request, answer: Answer) {
+  var fields: List<(LogLine, LogLine)> = [("subject", "{subject}"), ("version", "{version}")]
+  match answer {
+    :accepted(:version(id, _, outcome)) => {
+      fields.extend([("id", "{id}"), ("outcome", "{outcome.name}")])
+      logging.info(describe(request), fields)
+    }
+    :accepted(:mode(now, was)) => {
+      fields.extend([("from", "{was.word}"), ("to", "{now.word}")])
+      logging.info(describe(request), fields)
+    }
+    else => {
+      if request is :set_mode(mode) { fields.push(("to", "{mode.word}")) }
+      fields.push(("reply", "{protocol.format_answer(answer)}"))
+      ending: LogLine = if answer is :unconfirmed { "unconfirmed" } else { "refused" }
+      logging.warn("{describe(request)} {ending}", fields)
+    }
+  }
+}
+
+table describe(request: Request) -> LogLine {
+  :register(_) => "registration"
+  :set_mode(_) => "mode change"
+  :delete(_)   => "deletion"
+  :restore(_)  => "restore"
+}
+
+// The start of the line shows its command and subject. A line that isn't a command is left out,
+// since it may be another protocol's password.
+pub fn log_bad_line(line: [u8], reason: BadLine) {
+  var fields: List<(LogLine, LogLine)> = [("reason", "{protocol.format_bad_line(reason)}")]
+  if reason is not :unknown_command {
+    fields.push(("line", "{line.first_items(200).utf8_lossy()}"))
+  }
+
+  logging.warn("line refused", fields)
+}
