@@ -1,8 +1,10 @@
 // These tests run the real main on a simulated network, disk and clock.
+import sim
 import tasks
 import server/scenarios {
   checkpoint, kill, power_loss, send_sigterm, set_disk_fault, start, wait, write_bytes,
 }
+import ./model { Model, Shape, Step, Topic, without_conflict }
 
 with scenarios
 
@@ -327,5 +329,43 @@ test "a shutdown waits for a change that has begun" {
       },
     )
     expect reply == "OK 2 2 added"
+  })
+}
+
+// ## Against the model
+
+// Most steps are changes to one subject, so that its history grows long enough to matter.
+fn random_step() -> Step {
+  topic: Topic = if Sim.below(4) == 0 { :users } else { :orders }
+  number = model.Small(1 + Sim.below(4))
+  match Sim.below(14) {
+    0..=4 => :register(topic, Shape {
+      a: sim.one_of(model.Slot.all),
+      b: sim.one_of([model.Slot.absent, :maybe_int, :maybe_string]),
+    })
+    5 | 6 => :set_mode(topic, sim.one_of(model.Level.all))
+    7 | 8 => :delete(topic, number)
+    9 => :restore(topic, number)
+    10 => :get(topic, number)
+    11 => :latest(topic)
+    12 => :get_mode(topic)
+    else => :by_id(number)
+  }
+}
+
+type Steps = List<Step> where it.size <= 10
+
+test "the server agrees with the model, across restarts" (opening: Steps, ending: Ending) {
+  with_server(() => {
+    var expected = Model {}
+    for round in 0..3 {
+      steps = if round == 0 { opening } else { List.filled_by(25, _ => random_step()) }
+      for step in steps {
+        line = step.line()
+        expect (line, without_conflict(send("client-{round}", line))) == (line, expected.run(step))
+      }
+
+      restart_after(ending)
+    }
   })
 }

@@ -1,0 +1,157 @@
+// A slow, plain registry for the tests to compare the server with. It's written from SPEC.md and
+// README.md, and calls none of the program's code. Its world is small, so that steps often meet.
+
+pub type Topic = orders | users
+pub type Level = off | backward | forward | full
+pub type Small = Int where 1 <= it <= 4
+
+// Every schema has a field `id`, and may have the fields `a` and `b`.
+pub type Slot = absent | int | maybe_int | long | maybe_long | maybe_string
+pub data Shape { a: Slot, b: Slot }
+
+pub type Step =
+  | register(Topic, Shape)
+  | set_mode(Topic, Level)
+  | delete(Topic, Small)
+  | restore(Topic, Small)
+  | get(Topic, Small)
+  | latest(Topic)
+  | get_mode(Topic)
+  | by_id(Small)
+
+fn Level.word(self) -> Str {
+  if self is :off { "none" } else { @name }
+}
+
+table spell(slot: Slot) -> Str {
+  :absent       => ""
+  :int          => "int"
+  :maybe_int    => "int?"
+  :long         => "long"
+  :maybe_long   => "long?"
+  :maybe_string => "string?"
+}
+
+fn Shape.words(self) -> Text {
+  var words = "id:long"
+  if @a is not :absent { words.add(" a:{spell(@a)}") }
+  if @b is not :absent { words.add(" b:{spell(@b)}") }
+  words
+}
+
+pub fn Step.line(self) -> Text {
+  match self {
+    :register(topic, shape) => "REGISTER {topic.name} {shape.words()}"
+    :set_mode(topic, level) => "MODE {topic.name} {level.word()}"
+    :delete(topic, number) => "DELETE {topic.name} {number}"
+    :restore(topic, number) => "RESTORE {topic.name} {number}"
+    :get(topic, number) => "GET {topic.name} {number}"
+    :latest(topic) => "GET {topic.name} latest"
+    :get_mode(topic) => "MODE {topic.name}"
+    :by_id(id) => "ID {id}"
+  }
+}
+
+// Compatibility is found by trying every value that a writer could put in a field.
+type Value = left_out | small_number | large_number | words
+
+table allows(slot: Slot, value: Value) -> Bool {
+  :absent or :maybe_int or :maybe_long or :maybe_string | :left_out => true
+  :int or :maybe_int or :long or :maybe_long | :small_number => true
+  :long or :maybe_long | :large_number                       => true
+  :maybe_string        | :words                              => true
+  _                    | _                                   => false
+}
+
+fn reads(reader: Shape, writer: Shape) -> Bool {
+  [(reader.a, writer.a), (reader.b, writer.b)].all(
+    ((wanted, written)) => wanted is :absent
+      or Value.all.all(value => allows(wanted, value) or not allows(written, value))
+  )
+}
+
+// A row's ID is its position, counting from 1.
+data Row { topic: Topic, number: Int, shape: Shape, is_live: Bool }
+pub data Model { rows: List<Row> = [], levels: [Level; 2] = [:backward, :backward] }
+
+fn Model.breaks_a_mode(self) -> Bool {
+  live = @rows.filter(row => row.is_live)
+  for older in live {
+    level = @levels[Int(older.topic)]
+    for newer in live.filter(row => row.topic == older.topic and row.number > older.number) {
+      if level is :backward | :full and not reads(newer.shape, older.shape) { return true }
+      if level is :forward | :full and not reads(older.shape, newer.shape) { return true }
+    }
+  }
+
+  false
+}
+
+// Takes a step and returns its reply. The step is simply undone if it broke a mode.
+pub fn Model.run(edit self, step: Step) -> Text {
+  before = copy self
+  reply = @run_unchecked(step)
+  if not @breaks_a_mode() { return reply }
+  self = before
+  "ERR incompatible"
+}
+
+// More than one pair of versions may break a mode, and the model doesn't say which is named.
+pub fn without_conflict(reply: Str) -> Text {
+  if reply.starts_with("ERR incompatible ") { "ERR incompatible" } else { reply }
+}
+
+fn Model.run_unchecked(edit self, step: Step) -> Text {
+  match step {
+    :register(topic, shape) => {
+      if @rows.find_where(row => row.topic == topic and row.shape == shape) is some(at) {
+        return @mark(at, true)
+      }
+
+      number = @rows.count(row => row.topic == topic) + 1
+      @rows.push(Row { topic, number, shape, is_live: true })
+      "OK {@rows.size} {number} added"
+    }
+    :set_mode(topic, level) => {
+      @levels[Int(topic)] = level
+      "OK {level.word()}"
+    }
+    :delete(topic, number) => @mark(@find(topic, number) else return "ERR missing", false)
+    :restore(topic, number) => @mark(@find(topic, number) else return "ERR missing", true)
+    :get(topic, number) => {
+      at = @find(topic, number) else return "ERR missing"
+      if @rows[at].is_live { @show(at) } else { "ERR deleted" }
+    }
+    :latest(topic) => {
+      at = @rows.find_last_where(row => row.topic == topic and row.is_live)
+        else return "ERR missing"
+      @show(at)
+    }
+    :get_mode(topic) => "OK {@levels[Int(topic)].word()}"
+    :by_id(id) => if id <= @rows.size { @show(id - 1) } else { "ERR missing" }
+  }
+}
+
+fn Model.find(self, topic: Topic, number: Int) -> Size? {
+  @rows.find_where(row => row.topic == topic and row.number == number)
+}
+
+fn Model.mark(edit self, at: Size, is_live: Bool) -> Text {
+  edit row = @rows[at]
+  outcome = if row.is_live == is_live {
+    "unchanged"
+  } else if is_live {
+    "restored"
+  } else {
+    "deleted"
+  }
+
+  row.is_live = is_live
+  "OK {at + 1} {row.number} {outcome}"
+}
+
+fn Model.show(self, at: Size) -> Text {
+  row = @rows[at]
+  status = if row.is_live { "live" } else { "deleted" }
+  "OK {at + 1} {row.number} {status} {row.topic.name} {row.shape.words()}"
+}
