@@ -1,4 +1,5 @@
 // These tests run the real main on a simulated network, disk and clock.
+import concurrency_check { Call, Timing }
 import sim
 import tasks
 import server/scenarios {
@@ -367,5 +368,97 @@ test "the server agrees with the model, across restarts" (opening: Steps, ending
 
       restart_after(ending)
     }
+  })
+}
+
+// ## Clients that act at once
+
+type Turn = Call<Step, Text>
+
+// Takes each step on a new connection, since a fault may have ended the last one. A turn has no
+// result if the client can't tell whether it happened.
+fn take_turns(client: Str, steps: [Step]) -> List<Turn> {
+  var turns = List<Turn>()
+  for at, next in steps {
+    turns.push(concurrency_check.call_or_unknown(next, Timing { gaps: [0s, 0s, 1ms] }, step => {
+      reply = without_conflict(send("{client}-{at}", step.line()))
+      if reply == "" or reply == "ERR unconfirmed" { none } else { reply }
+    }))
+  }
+
+  turns
+}
+
+fn take_turns_at_once(plans: [List<Step>]) -> List<List<Turn>> {
+  tasks.map_index(plans.size, i => take_turns("client-{i}", plans[i]))
+}
+
+// Cuts the power, and then reads back what the server replays. Some order of all the turns has to
+// explain both what the clients were told and what was read back.
+fn expect_one_order_after_replay(take history: List<List<Turn>>) {
+  restart_after(:power_loss)
+  var audit: List<Step> = [:get_mode(:orders), :get_mode(:users), :latest(:orders), :latest(:users)]
+  for id in 1..=4 { audit.push(:by_id(id)) }
+  read_back = take_turns("auditor", audit)
+  expect read_back.all(turn => turn.result is not none)
+  history.push(read_back)
+
+  violation = concurrency_check.find_violation(
+    Model {},
+    concurrency_check.merge(history),
+    (expected, turn) => turn.result == "ERR not_saved" or turn.result == expected.run(turn.request),
+  )
+  expect violation is none
+}
+
+fn expect_all_answered(history: [List<Turn>]) {
+  for turns in history {
+    expect turns.all(turn => turn.result is some(reply) and reply != "ERR not_saved")
+  }
+}
+
+const narrow = Shape { a: :int, b: :absent }
+const wide = Shape { a: :long, b: :absent }
+const wordy = Shape { a: :maybe_string, b: :absent }
+
+test "registrations that race match some order of the same calls, and so does their replay" {
+  with_server(() => {
+    history = simulate(only: [], () => take_turns_at_once([
+      [:register(:orders, narrow), :register(:users, wide)],
+      [:register(:orders, narrow), :register(:orders, wide)],
+      [:register(:orders, wordy), :register(:users, narrow)],
+      [:set_mode(:orders, :full), :by_id(2)],
+    ]))
+    expect_all_answered(history)
+    expect_one_order_after_replay(history)
+  })
+}
+
+test "any commands that race match some order of the same calls" (opening: Steps) {
+  with_server(() => {
+    opened = take_turns("opener", opening)
+    plans = List.filled_by(3, _ => List.filled_by(4, _ => random_step()))
+    history = [opened] + take_turns_at_once(plans)
+    expect_all_answered(history)
+    expect_one_order_after_replay(history)
+  })
+}
+
+// This runs many times, with a crash, a power loss, a full disk or a failed sync at each write and
+// sync in turn.
+test "whatever fails, a replay keeps all that racing clients were told" {
+  with_server(() => {
+    opened = take_turns("opener", [:register(:users, narrow)])
+    raced = simulate(() => take_turns_at_once([
+      [:register(:orders, narrow), :delete(:users, 1)],
+      [:register(:users, wide), :set_mode(:orders, :full)],
+      [:by_id(2), :by_id(3)],
+    ]))
+
+    // A failed sync can leave bytes that only look saved, so this writes after them.
+    wait(1m)
+    closed = take_turns("closer", [:register(:orders, narrow), :set_mode(:users, :off)])
+    expect_all_answered([opened, closed])
+    expect_one_order_after_replay([opened, closed] + raced)
   })
 }
