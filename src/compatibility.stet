@@ -18,23 +18,29 @@ table can_hold(reader: Type, written: Type) -> Bool {
   _       | _              => reader == written
 }
 
-// `written` is none if the writer doesn't have the field.
-fn can_read_field(reader: Field, written: Field?) -> Bool {
-  writer = written else return reader.is_optional
-  can_hold(reader.holds, writer.holds) and (reader.is_optional or not writer.is_optional)
+// A side is none if its schema doesn't have the field. A reader skips a field that it doesn't know.
+fn can_read(reader: Field?, writer: Field?) -> Bool {
+  wanted = reader else return true
+  written = writer else return wanted.is_optional
+  can_hold(wanted.holds, written.holds) and (wanted.is_optional or not written.is_optional)
 }
 
-// A reader skips the fields that it doesn't know, so only its own can be unreadable.
-fn unreadable_field(reader: Schema, writer: Schema) -> Name? {
-  for name, field in reader {
-    if not can_read_field(field, writer.get(name)) { return name }
-  }
-
-  none
+// Whether one field, as it is in an older and a newer schema, satisfies the mode.
+pub fn field_keeps(mode: Mode, older: Field?, newer: Field?) -> Bool {
+  (not mode.is_backward or can_read(newer, older))
+    and (not mode.is_forward or can_read(older, newer))
 }
 
 // Returns a field in which the two schemas break the mode, or none if they satisfy it.
 pub fn breaking_field(mode: Mode, older: Schema, newer: Schema) -> Name? {
   if mode.is_backward and unreadable_field(newer, older) is some(name) { return name }
   if mode.is_forward { unreadable_field(older, newer) } else { none }
+}
+
+fn unreadable_field(reader: Schema, writer: Schema) -> Name? {
+  for name, field in reader {
+    if not can_read(field, writer.get(name)) { return name }
+  }
+
+  none
 }

@@ -2,7 +2,7 @@
 //
 // A request is handled in two steps. `decide` judges it and edits nothing, and `apply` makes the
 // change that was decided on.
-import ./compatibility { Mode, breaking_field }
+import ./compatibility { Mode, breaking_field, field_keeps }
 import ./schemas { Name, Schema }
 
 // This bounds the work of one request, which may look at every version of its subject.
@@ -117,13 +117,37 @@ fn Subject.decide_mode(self, mode: Mode) -> Decision {
   Decision { receipt, change: :set_mode(mode) }
 }
 
+// Looks for two live versions that break `mode`, in one pass. A full subject has half a million
+// pairs, but most needn't be compared: if a field keeps the mode from one version to a second, and
+// from that to a third, then it does from the first to the third. The exception is a field that the
+// second lacks, so each field is also compared with the last version that had it.
 fn Subject.conflict_under(self, mode: Mode) -> Conflict? {
-  for newer_at, newer in @versions {
-    for older_at, older in @versions[..newer_at] {
-      if not older.is_live or not newer.is_live { continue }
-      if breaking_field(mode, older.schema, newer.schema) is some(field) {
-        return Conflict { older: older_at + 1, newer: newer_at + 1, field }
-      }
+  var previous: Size? = none, last_seen = Map<Str, Size>()
+  for at, version in @versions {
+    if not version.is_live { continue }
+    if previous is some(before)
+        and breaking_field(mode, @versions[before].schema, version.schema) is some(field) {
+      return Conflict { older: before + 1, newer: at + 1, field }
+    }
+
+    if @conflict_with_last_seen(mode, at, last_seen) is some(conflict) { return conflict }
+    for name, _ in version.schema { last_seen[name] = at }
+    previous = at
+  }
+
+  none
+}
+
+fn Subject.conflict_with_last_seen(
+  self,
+  mode: Mode,
+  at: Size,
+  last_seen: Map<Str, Size>,
+) -> Conflict? {
+  for name, field in @versions[at].schema {
+    seen = last_seen.get(name) else continue
+    if not field_keeps(mode, @versions[seen].schema.get(name), field) {
+      return Conflict { older: seen + 1, newer: at + 1, field: name }
     }
   }
 

@@ -38,8 +38,13 @@ pub fn handle_connection(edit connection: listener.Connection) {
 fn run(command: Command) -> Answer {
   match command {
     :submit(subject, request) => {
-      version = Shared.version_concerned(subject, request)
-      answer = once_on_disk(Shared.submit(subject, request))
+      submitted = Shared.submit(subject, request)
+      version = match submitted {
+        :accepted(:version(_, number, _)) => number
+        else => Shared.version_concerned(subject, request)
+      }
+
+      answer = once_on_disk(submitted)
       activity.log_request(subject, version, request, answer)
       answer
     }

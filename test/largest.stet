@@ -1,0 +1,58 @@
+// Runs each command on the largest subject that the limits allow: 1,000 versions of 1,000 fields,
+// with names of 128 bytes. In one subject the versions differ only in their last field, so that no
+// comparison ends early. In another they have no field in common, which takes the most memory.
+import exec
+import net
+import ./support/server
+
+const subject = "s".repeat(128)
+
+fn field(number: Int) -> Text { "{"{number}".pad_start(128, 'f')}:string?" }
+
+const shared_fields = List.filled_by(999, field).join(" ")
+
+fn schema(version: Int) -> Text { "{shared_fields} {field(1_000 + version)}" }
+
+// Other clients wait while a command runs, so none may take long.
+fn expect_prompt_reply(socket: net.Conn, request: Str, expected: Str) {
+  began = Clock.monotonic()
+  server.expect_reply(socket, request, expected)
+  elapsed = Clock.monotonic() - began
+  Log.line("{request.first_bytes(8)} took {elapsed}")
+  if elapsed > 5s { panic("that's too slow") }
+}
+
+fn main() {
+  first = server.start()
+  writer = server.connect()
+  server.expect_reply(writer, "MODE {subject} none", "OK none")
+  for n in 1..1_000 {
+    server.expect_reply(writer, "REGISTER {subject} {schema(n)}", "OK {n} {n} added")
+  }
+
+  for (request, reply) in [
+    ("MODE {subject} full", "OK full"),
+    ("REGISTER {subject} {schema(1_000)}", "OK 1000 1000 added"),
+    ("REGISTER {subject} {schema(1_000)}", "OK 1000 1000 unchanged"),
+    ("REGISTER {subject} {schema(1_001)}", "ERR too_many_versions"),
+    ("DELETE {subject} 500", "OK 500 500 deleted"),
+    ("RESTORE {subject} 500", "OK 500 500 restored"),
+  ] {
+    expect_prompt_reply(writer, request, reply)
+  }
+
+  server.expect_reply(writer, "MODE varied none", "OK none")
+  for n in 1..=1_000 {
+    fields = List.filled_by(1_000, i => field(1_000 * n + i)).join(" ")
+    server.expect_reply(writer, "REGISTER varied {fields}", "OK {1_000 + n} {n} added")
+  }
+
+  expect_prompt_reply(writer, "MODE varied full", "OK full")
+
+  _ = exec.stop(first, :kill, 10s)
+  _second = server.start()
+  reader = server.connect()
+  expect_prompt_reply(reader, "MODE {subject}", "OK full")
+  expect_prompt_reply(reader, "ID 500", "OK 500 500 live {subject} {schema(500)}")
+  expect_prompt_reply(reader, "GET {subject} latest", "OK 1000 1000 live {subject} {schema(1_000)}")
+}
