@@ -50,9 +50,10 @@ fn main() {
   expect_prompt_reply(writer, "MODE varied full", "OK full")
 
   _ = exec.stop(first, :kill, 10s)
-  _second = server.start()
+  second = server.start()
   reader = server.connect()
   expect_prompt_reply(reader, "MODE {subject}", "OK full")
   expect_prompt_reply(reader, "ID 500", "OK 500 500 live {subject} {schema(500)}")
   expect_prompt_reply(reader, "GET {subject} latest", "OK 1000 1000 live {subject} {schema(1_000)}")
+  _ = exec.stop(second, :term, 10s)
 }
