@@ -20,6 +20,8 @@ table can_hold(reader: Type, written: Type) -> Bool {
 
 // A side is none if its schema doesn't have the field. A reader skips a field that it doesn't know.
 fn can_read(reader: Field?, writer: Field?) -> Bool {
+  claim result == Value.all.all(value => not may_write(writer, value) or accepts(reader, value))
+
   wanted = reader else return true
   written = writer else return wanted.is_optional
   can_hold(wanted.holds, written.holds) and (wanted.is_optional or not written.is_optional)
@@ -33,14 +35,78 @@ pub fn field_keeps(mode: Mode, older: Field?, newer: Field?) -> Bool {
 
 // Returns a field in which the two schemas break the mode, or none if they satisfy it.
 pub fn breaking_field(mode: Mode, older: Schema, newer: Schema) -> Name? {
+  claim (result is none) == satisfies(mode, older, newer)
+  claim if result is some(name) { not field_keeps(mode, older.get(name), newer.get(name)) }
+
   if mode.is_backward and unreadable_field(newer, older) is some(name) { return name }
   if mode.is_forward { unreadable_field(older, newer) } else { none }
 }
 
 fn unreadable_field(reader: Schema, writer: Schema) -> Name? {
+  claim (result is none) == reads(reader, writer)
+  claim if result is some(name) { not can_read(reader.get(name), writer.get(name)) }
+
   for name, field in reader {
     if not can_read(field, writer.get(name)) { return name }
   }
 
   none
+}
+
+// ## What compatibility means
+
+pub spec fn satisfies(mode: Mode, older: Schema, newer: Schema) -> Bool {
+  match mode {
+    :unchecked => true
+    :backward => reads(newer, older)
+    :forward => reads(older, newer)
+    :full => reads(newer, older) and reads(older, newer)
+  }
+}
+
+spec fn reads(reader: Schema, writer: Schema) -> Bool {
+  every name, field in reader { can_read(field, writer.get(name)) }
+}
+
+// What a record can have in a field. The registry never sees records, so only claims use this.
+pub type Value = left_out | truth | int32 | int64 | float32 | float64 | text | binary
+
+spec fn is_valid(field: Field, value: Value) -> Bool {
+  match value {
+    :left_out => field.is_optional
+    :truth => field.holds is :bool
+    :int32 => field.holds is :int | :long | :double
+    :int64 => field.holds is :long
+    :float32 => field.holds is :float | :double
+    :float64 => field.holds is :double
+    :text => field.holds is :string | :bytes
+    :binary => field.holds is :bytes
+  }
+}
+
+spec fn may_write(writer: Field?, value: Value) -> Bool {
+  if writer is some(field) { is_valid(field, value) } else { value is :left_out }
+}
+
+spec fn accepts(reader: Field?, value: Value) -> Bool {
+  if reader is some(field) { is_valid(field, value) } else { true }
+}
+
+// The harm that a mode is there to prevent: a service meets a record that it can't read.
+pub proof fn no_record_is_unreadable(
+  mode: Mode,
+  older: Schema,
+  newer: Schema,
+  name: Name,
+  value: Value,
+) {
+  require satisfies(mode, older, newer)
+
+  claim if mode is :backward | :full and may_write(older.get(name), value) {
+    accepts(newer.get(name), value)
+  }
+
+  claim if mode is :forward | :full and may_write(newer.get(name), value) {
+    accepts(older.get(name), value)
+  }
 }
