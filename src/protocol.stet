@@ -1,9 +1,10 @@
 // The wire protocol, which README.md describes. A request is one line, and so is its reply.
 import ./compatibility { Mode }
+import ./history { Conflict, Number }
 import ./registry { Found, Query }
 import ./schemas { Name }
 import ./state { Answer }
-import ./subjects { Conflict, Number, Refusal, Request }
+import ./subjects { Refusal, Request }
 
 pub const max_line_size = 256 << 10  // This has room for the largest schema.
 

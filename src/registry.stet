@@ -1,7 +1,8 @@
 // All the subjects, and the global IDs of their versions.
 import bytes { Bytes }
+import ./history { Id, Number, Version }
 import ./schemas { Name }
-import ./subjects { Change, Decision, Id, Number, Refusal, Request, Subject, Version }
+import ./subjects { Change, Decision, Refusal, Request, Subject }
 
 // A record of the journal. It holds the ID and number that the client was told, so that a replay
 // never has to work them out or judge the change again.

@@ -2,26 +2,18 @@
 //
 // A request is handled in two steps. `decide` judges it and edits nothing, and `apply` makes the
 // change that was decided on.
-import ./compatibility { Mode, breaking_field, field_keeps }
-import ./schemas { Name, Schema }
+import ./compatibility { Mode }
+import ./history { Conflict, Id, Number, Version }
+import ./schemas { Schema }
 
 // This bounds the work of one request, which may look at every version of its subject.
 pub const max_versions = 1_000
-
-// Global IDs, and the version numbers within a subject, both count from 1.
-pub type Id = Int where it >= 1
-pub type Number = Int where it >= 1
-
-pub data Version { id: Id, schema: Schema, is_live: Bool = true }
 
 pub type Subject {
   // The journal relies on this default, and doesn't record it.
   pub readonly mode: Mode = :backward,
   pub readonly versions: List<Version> = [],  // Version n is at position n - 1.
 }
-
-// Two versions that break a mode, and a field in which they do.
-pub data Conflict { older: Number, newer: Number, field: Name }
 
 pub type Request = register(Schema) | set_mode(Mode) | delete(Number) | restore(Number)
 
@@ -81,7 +73,10 @@ fn Subject.decide_register(self, schema: Schema, id: Id) -> Decision {
 
   if @versions.size >= max_versions { fail Refusal.too_many_versions }
   number = @versions.size + 1
-  if @conflict_with(number, schema) is some(conflict) { fail Refusal.incompatible(conflict) }
+  if history.conflict_with(@versions, @mode, number, schema) is some(conflict) {
+    fail Refusal.incompatible(conflict)
+  }
+
   Decision { receipt: :version(id, number, :added), change: :add(number, id, schema) }
 }
 
@@ -101,7 +96,7 @@ fn Subject.decide_restore(self, number: Number) -> Decision {
     return Decision { receipt: :version(version.id, number, :unchanged) }
   }
 
-  if @conflict_with(number, version.schema) is some(conflict) {
+  if history.conflict_with(@versions, @mode, number, version.schema) is some(conflict) {
     fail Refusal.incompatible(conflict)
   }
 
@@ -113,61 +108,11 @@ fn Subject.decide_restore(self, number: Number) -> Decision {
 fn Subject.decide_mode(self, mode: Mode) -> Decision {
   receipt: Receipt = :mode(mode, @mode)
   if mode == @mode { return Decision { receipt } }
-  if @conflict_under(mode) is some(conflict) { fail Refusal.incompatible(conflict) }
+  if history.conflict_under(@versions, mode) is some(conflict) {
+    fail Refusal.incompatible(conflict)
+  }
+
   Decision { receipt, change: :set_mode(mode) }
-}
-
-// Looks for two live versions that break `mode`, in one pass. A full subject has half a million
-// pairs, but most needn't be compared: if a field keeps the mode from one version to a second, and
-// from that to a third, then it does from the first to the third. The exception is a field that the
-// second lacks, so each field is also compared with the last version that had it.
-fn Subject.conflict_under(self, mode: Mode) -> Conflict? {
-  var previous: Size? = none, last_seen = Map<Str, Size>()
-  for at, version in @versions {
-    if not version.is_live { continue }
-    if previous is some(before)
-        and breaking_field(mode, @versions[before].schema, version.schema) is some(field) {
-      return Conflict { older: before + 1, newer: at + 1, field }
-    }
-
-    if @conflict_with_last_seen(mode, at, last_seen) is some(conflict) { return conflict }
-    for name, _ in version.schema { last_seen[name] = at }
-    previous = at
-  }
-
-  none
-}
-
-fn Subject.conflict_with_last_seen(
-  self,
-  mode: Mode,
-  at: Size,
-  last_seen: Map<Str, Size>,
-) -> Conflict? {
-  for name, field in @versions[at].schema {
-    seen = last_seen.get(name) else continue
-    if not field_keeps(mode, @versions[seen].schema.get(name), field) {
-      return Conflict { older: seen + 1, newer: at + 1, field: name }
-    }
-  }
-
-  none
-}
-
-// Checks `schema`, as the version with this number, against all the live ones.
-fn Subject.conflict_with(self, number: Number, schema: Schema) -> Conflict? {
-  for at, other in @versions {
-    if not other.is_live { continue }
-    if at + 1 < number {
-      if breaking_field(@mode, other.schema, schema) is some(field) {
-        return Conflict { older: at + 1, newer: number, field }
-      }
-    } else if breaking_field(@mode, schema, other.schema) is some(field) {
-      return Conflict { older: number, newer: at + 1, field }
-    }
-  }
-
-  none
 }
 
 // Whether a change can follow this history at all. It doesn't judge compatibility.
