@@ -15,8 +15,28 @@ pub type Registry {
   subjects: Map<Name, Subject> = Map(),
   places: List<Place> = [],  // The version with ID n is at position n - 1.
 }
+  // **Rule 4.** Each ID leads to a version that has that ID, and each version's ID leads back to
+  // it.
+  claim every at, place in @places {
+    @subjects.get(place.subject) is some(subject)
+      and subject.versions.get(place.number - 1) is some(version)
+      and version.id == at + 1
+  }
+  claim every name, subject in @subjects {
+    every at, version in subject.versions {
+      @places.get(version.id - 1) is some(place)
+        and place.subject == name
+        and place.number == at + 1
+    }
+  }
+  // No change takes a version away, or alters its ID or its schema.
+  claim every method { @preserves(old self) }
 
-pub fn Registry.new() -> Registry { Registry {} }
+pub fn Registry.new() -> Registry {
+  claim result.is_sound()
+
+  Registry {}
+}
 
 const untouched = Subject.new()
 
@@ -29,6 +49,21 @@ pub type Query = by_id(Id) | by_number(subject: Name, number: Number) | latest(s
 pub data Found { subject: Name, number: Number, version: Version }
 
 pub fn Registry.find(self, query: Query) -> Found {
+  // A fetch returns the version that was asked for, and every ID that was given out can be fetched.
+  claim if succeeds {
+    @subject(result.subject).versions.get(result.number - 1) is some(version)
+      and identical(version, result.version)
+  }
+
+  claim if query is :by_id(id) {
+    succeeds == (id <= @places.size) and (fails or result.version.id == id)
+  }
+
+  claim if query is :by_number(name, number) {
+    succeeds == (@subject(name).versions.get(number - 1) is some(version) and version.is_live)
+      and (fails or (result.subject == name and result.number == number))
+  }
+
   place = match query {
     :by_id(id) => @places.get(id - 1) else fail Refusal.missing
     :by_number(subject, number) => Place { subject, number }
@@ -58,7 +93,27 @@ pub fn Registry.would_grow(self, entry: Entry) -> Bool {
 pub fn Registry.apply(edit self, take entry: Entry) {
   require @fits(entry)
 
+  claim if (old self).is_sound() and (old self).subject(entry.subject).is_safe(entry.change) {
+    @is_sound()
+  }
+
   Entry { subject, change } = take entry
   if change is :add(number, _, _) { @places.push(Place { subject, number }) }
   @subjects.get_or_insert(subject, Subject.new()).apply(change)
+}
+
+// ## The terms of the claims
+
+pub spec fn Registry.is_sound(self) -> Bool {
+  every _, subject in @subjects { subject.is_sound() }
+}
+
+spec fn Registry.preserves(self, before: Registry) -> Bool {
+  every name, was in before.subjects {
+    @subjects.get(name) is some(now) and every at, version in was.versions {
+      now.versions.get(at) is some(kept)
+        and kept.id == version.id
+        and identical(kept.schema, version.schema)
+    }
+  }
 }

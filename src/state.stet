@@ -33,6 +33,15 @@ pub fn State.replay(edit self, record: [u8]) -> Bool {
 
 // The journal isn't synced yet when this returns, so the answer isn't safe to send.
 pub fn State.submit(edit self, subject: Name, request: Request) -> Answer {
+  // **Rules 1 and 3.** No request leaves a mode broken, or a schema in a subject twice.
+  claim if (old @registry).is_sound() { @registry.is_sound() }
+
+  // A request that's accepted has been carried out, and any other has changed nothing.
+  claim match result {
+    :accepted(receipt) => @registry.subject(subject).has_granted(request, receipt)
+    else => identical(@registry, old @registry)
+  }
+
   decision = @registry.decide(subject, request) catch refusal { return :refused(refusal) }
   change = decision.change else return :accepted(decision.receipt)
   entry = Entry { subject, change }

@@ -54,11 +54,40 @@ pub fn Subject.version_concerned(self, request: Request) -> Int {
 }
 
 fn Subject.number_of(self, schema: Schema) -> Number? {
+  claim (result is not none) == @has(schema)
+  claim if result is some(number) {
+    number <= @versions.size and @versions[number - 1].schema == schema
+  }
+
   at = try @versions.find_where(version => version.schema == schema)
   at + 1
 }
 
 pub fn Subject.decide(self, request: Request, next_id: Id) -> Decision {
+  claim if succeeds and result.change is some(change) { @fits(change) and @is_safe(change) }
+
+  // **Rule 2.** Each refusal is for a true reason.
+  claim if fails :incompatible(conflict) { @is_real(request, conflict) }
+  claim if fails :missing {
+    request is :delete(number) | :restore(number) and number > @versions.size
+  }
+
+  claim if fails :too_many_versions {
+    request is :register(schema) and not @has(schema) and @versions.size >= 1_000
+  }
+
+  claim never fails :deleted
+
+  // **Rule 3.** A schema that's already here gets its own ID and number. If it's live, it always
+  // does.
+  claim if request is :register(schema) and @number_of(schema) is some(number) {
+    (fails
+        or (result.receipt is :version(id, given, _)
+          and given == number
+          and id == @versions[number - 1].id))
+      and if @versions[number - 1].is_live { succeeds and result.change is none }
+  }
+
   match request {
     :register(schema) => @decide_register(schema, next_id)
     :set_mode(mode) => @decide_mode(mode)
@@ -127,10 +156,69 @@ pub fn Subject.fits(self, change: Change) -> Bool {
 pub fn Subject.apply(edit self, take change: Change) {
   require @fits(change)
 
+  claim if (old self).is_sound() and (old self).is_safe(change) { @is_sound() }
+
   match take change {
     :add(_, id, schema) => @versions.push(Version { id, schema })
     :set_mode(mode) => @mode = mode
     :delete(number) => @versions[number - 1].is_live = false
     :restore(number) => @versions[number - 1].is_live = true
+  }
+}
+
+// ## The terms of the claims
+
+// Every pair of live versions satisfies the mode, and no schema is there twice.
+pub spec fn Subject.is_sound(self) -> Bool {
+  history.keeps(@versions, @mode) and every newer in 0..@versions.size {
+    every older in 0..newer { @versions[older].schema != @versions[newer].schema }
+  }
+}
+
+spec fn Subject.has(self, schema: Schema) -> Bool {
+  any version in @versions { version.schema == schema }
+}
+
+pub spec fn Subject.is_safe(self, change: Change) -> Bool {
+  match change {
+    :add(number, _, schema) => not @has(schema) and history.admits(@versions, @mode, number, schema)
+    :set_mode(mode) => history.keeps(@versions, mode)
+    :delete(_) => true
+    :restore(number) => number <= @versions.size
+      and history.admits(@versions, @mode, number, @versions[number - 1].schema)
+  }
+}
+
+// The two versions that the conflict names would break the mode, if the request were granted.
+spec fn Subject.is_real(self, request: Request, conflict: Conflict) -> Bool {
+  match request {
+    :register(schema) => match @number_of(schema) {
+      some(number) => @is_real_if_restored(number, conflict)
+      none => history.is_real_with(@versions, @mode, @versions.size + 1, schema, conflict)
+    }
+    :set_mode(mode) => history.is_real_under(@versions, mode, conflict)
+    :delete(_) => false
+    :restore(number) => @is_real_if_restored(number, conflict)
+  }
+}
+
+spec fn Subject.is_real_if_restored(self, number: Number, conflict: Conflict) -> Bool {
+  number <= @versions.size
+    and history.is_real_with(@versions, @mode, number, @versions[number - 1].schema, conflict)
+}
+
+// Things are as the request asked, and as the receipt says.
+pub spec fn Subject.has_granted(self, request: Request, receipt: Receipt) -> Bool {
+  if request is :set_mode(mode) {
+    return @mode == mode and receipt is :mode(now, _) and now == mode
+  }
+
+  :version(id, number, _) = receipt else return false
+  version = @versions.get(number - 1) else return false
+  version.id == id and match request {
+    :register(schema) => version.is_live and version.schema == schema
+    :delete(asked) => asked == number and not version.is_live
+    :restore(asked) => asked == number and version.is_live
+    :set_mode(_) => false
   }
 }
