@@ -1,6 +1,8 @@
 // registry --listen HOST:PORT [--data DIR]
 //
 // A schema registry with its own line protocol. README.md lists the commands.
+must only panic explicitly
+
 import cli
 import net
 import system

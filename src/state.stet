@@ -42,6 +42,11 @@ pub fn State.submit(edit self, subject: Name, request: Request) -> Answer {
     else => identical(@registry, old @registry)
   }
 
+  // **Rule 5.** A change is made only after the journal has taken it, and then it always is.
+  claim before Registry.apply(_, applied) { wal.write(bytes.encode(applied)) returned _ }
+  claim after wal.write returned _ { Registry.apply called }
+  claim wal.write.calls.size <= 1
+
   decision = @registry.decide(subject, request) catch refusal { return :refused(refusal) }
   change = decision.change else return :accepted(decision.receipt)
   entry = Entry { subject, change }

@@ -36,6 +36,9 @@ pub fn handle_connection(edit connection: listener.Connection) {
 }
 
 fn run(command: Command) -> Answer {
+  // **Rule 5.** No answer says anything about the registry until the journal is on disk.
+  claim result is :not_saved | :unconfirmed or wal.wait_synced returned true
+
   match command {
     :submit(subject, request) => {
       submitted = Shared.submit(subject, request)
