@@ -111,18 +111,7 @@ pub proof fn no_record_is_unreadable(
   }
 }
 
-pub proof fn holds_for_each_field(mode: Mode, older: Schema, newer: Schema, name: Name) {
-  claim if satisfies(mode, older, newer) { field_keeps(mode, older.get(name), newer.get(name)) }
-}
-
-pub proof fn fields_chain(mode: Mode, first: Field?, second: Field?, third: Field?) {
-  claim if field_keeps(mode, first, second)
-      and field_keeps(mode, second, third)
-      and (second is not none or first is none or third is none) {
-    field_keeps(mode, first, third)
-  }
-}
-
+// Compatibility carries over a version in between, apart from the fields that it lacks.
 pub proof fn schemas_chain(mode: Mode, first: Schema, second: Schema, third: Schema) {
   require satisfies(mode, first, second) and satisfies(mode, second, third)
   require every name, field in third {

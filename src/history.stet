@@ -22,9 +22,11 @@ pub fn conflict_under(versions: [Version], mode: Mode) -> Conflict? {
 
   var previous: Size? = none, last_seen = Map<Str, Size>()
   for at, version in versions {
+    // The versions so far keep the mode among themselves.
     invariant keeps_below(versions, mode, at)
-    invariant is_last_live(versions, at, previous)
-    invariant is_last_seen(versions, at, last_seen)
+
+    // `previous` is the last live one, and `last_seen` has the last live one with each field.
+    invariant is_last_live(versions, at, previous) and is_last_seen(versions, at, last_seen)
 
     if not version.is_live { continue }
     if previous is some(before)
@@ -213,16 +215,11 @@ proof fn older_ones_follow(
   claim if versions[older].is_live { satisfies(mode, versions[older].schema, versions[at].schema) }
 
   if versions[older].is_live and previous is some(last) and older < last {
-    spec first = versions[older].schema
-    prove every name, field in versions[at].schema {
-      if first.has(name) { field_keeps(mode, first.get(name), field) }
-    } by {
-      if last_seen.get(name) is some(seen) and older < seen {
-        compatibility.holds_for_each_field(mode, first, versions[seen].schema, name)
-        compatibility.fields_chain(mode, first.get(name), versions[seen].schema.get(name), field)
-      }
-    }
-
-    compatibility.schemas_chain(mode, first, versions[last].schema, versions[at].schema)
+    compatibility.schemas_chain(
+      mode,
+      versions[older].schema,
+      versions[last].schema,
+      versions[at].schema,
+    )
   }
 }
