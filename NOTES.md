@@ -20,3 +20,6 @@ SPEC.md leaves these open. Each has the answer that the program gives today.
 ## Other rules
 - Two schemas are identical if they have the same fields, in any order. A fetch lists them in the order of the first registration.
 - A refused request uses up no ID and no version number.
+- While the journal can't be synced, fetches get `ERR unconfirmed` too, since they might show an ID that's then lost.
+- When memory is full, only new versions and new subjects are refused. Deleting a version frees no memory, no disk and no place among its subject's 1,000.
+- In the log, a mode change has the subject's highest version number, or 0, and a refused schema has the number that it would have had. Fetches aren't logged.

@@ -1,2 +1,66 @@
 # Schema registry
-A TCP server that keeps the versions of each subject's schema. SPEC.md describes it.
+A TCP server that keeps the versions of each subject's schema, and refuses a change that would break the subject's compatibility mode. Each change is journaled before it's confirmed, and a restart replays the journal and ends up with the same IDs.
+
+    stet build
+    tmp/main --listen 127.0.0.1:7000 --data data
+
+There's no sign-in and no TLS, so listen only where every client is trusted. Registrations, refusals, mode changes, deletions and restores are logged to standard error. SIGTERM stops the server cleanly. It exits with 2 for a bad option, 3 if another server has the journal, and 4 if the journal is damaged. The journal is never compacted. To back it up, stop the server and copy the data folder.
+
+## The protocol
+A request is one line of words, and its reply is one line. Requests may be pipelined. Connect with a tool such as `nc 127.0.0.1 7000`, and send the lines on the left:
+
+    REGISTER orders id:int                  OK 1 1 added
+    REGISTER orders id:long note:string?    OK 2 2 added
+    REGISTER orders id:long total:long      ERR incompatible 1 3 total
+    REGISTER orders id:int                  OK 1 1 unchanged
+    MODE orders full                        ERR incompatible 1 2 id
+    DELETE orders 1                         OK 1 1 deleted
+    MODE orders full                        OK full
+    GET orders latest                       OK 2 2 live orders id:long note:string?
+    ID 1                                    OK 1 1 deleted orders id:int
+
+| Request | Reply | |
+|-|-|-|
+| `REGISTER subject field…` | `OK id version added`, `unchanged` or `restored` | A schema that the subject already has keeps its ID and version, and is restored if it was deleted |
+| `GET subject version` | `OK id version live subject field…` | The version may be `latest`, which is the highest that isn't deleted |
+| `ID id` | The same, with `live` or `deleted` | A deleted version can still be fetched this way, so its records stay readable |
+| `MODE subject` | `OK mode` | Any subject is `backward` until it's set, even one with no versions |
+| `MODE subject mode` | `OK mode` | `none`, `backward`, `forward` or `full` |
+| `DELETE subject version` | `OK id version deleted` or `unchanged` | |
+| `RESTORE subject version` | `OK id version restored` or `unchanged` | |
+
+| `ERR …` | Meaning |
+|-|-|
+| `incompatible older newer field` | Those two versions would break the mode in that field. A new schema goes by the number that it would have had |
+| `missing`, `deleted` | There's no such version, or it's deleted |
+| `too_many_versions` | The subject has 1,000 versions, counting deleted ones |
+| `not_saved` | The disk or the memory is full, or the disk is failing. Nothing was changed |
+| `unconfirmed` | The journal couldn't be synced. As with no reply at all, a change may or may not have been made. Sending it again is safe |
+| `bad_arguments`, `bad_subject`, `bad_number`, `bad_mode`, `bad_field`, `repeated_field`, `no_fields`, `too_many_fields` | The request is badly written |
+| `unknown_command`, `line_too_long`, `busy` | The connection is then closed. So is one that's idle for 5 minutes, or takes 30 seconds to send a line. A line can have 256 KiB |
+
+## Schemas and modes
+A schema has 1 to 1,000 fields, each written `name:type`, or `name:type?` if a record may leave it out. The types are `bool`, `int`, `long`, `float`, `double`, `string` and `bytes`. The name of a field or a subject has 1 to 128 ASCII letters, digits, `_`, `-` or `.`, and case matters.
+
+One schema can *read* another's records if each of its required fields is required there too, and each field that they share has the same type or a wider one. `int` widens to `long` and `double`, `float` to `double`, and `string` to `bytes`. A reader skips fields that it doesn't know.
+
+Under `backward`, each live version has to read the records of **all** earlier live ones, and under `forward`, of all later ones. `full` is both. A registration, a restore or a change of mode is refused if that wouldn't hold afterward.
+
+## What's proved
+- Two schemas count as compatible just when the reader accepts whatever the writer may put in each field.
+- If every pair of live versions satisfies its subject's mode, and no subject has a schema twice, then that's still so after any request. It's so for an empty registry.
+- When a change is refused as incompatible, the two versions that are named really would break the mode, in that field.
+- Registering a schema that the subject already has never gives a new ID or number.
+- No two versions have the same ID. No change, live or replayed, removes a version or alters its ID, number or schema. A lookup by ID or number finds the version that was asked for.
+- A change that's accepted has been carried out, and one that's refused or not saved has changed nothing.
+- A change is made only after the journal has taken that very change. An answer about the registry is given only after a wait for the journal's sync has succeeded.
+- No index, sum or contract in this program's own code can fail.
+
+## What's only tested
+- That a replay rebuilds all that clients were told, and that the wait for the sync covers everything that an answer rests on. Simulations try crashes, power losses, full disks and failed syncs. At each start, replay also checks that every new version has the next ID and number, and won't serve otherwise. It doesn't judge compatibility again.
+- That clients who act at once get the answers of some sequential order, which a plain model of the registry checks.
+- Parsing requests, writing replies, finding `latest`, and the log.
+- The largest sizes, and running out of memory. On a subject of a million fields, the slowest command took about 0.2 s, during which other clients wait.
+
+## The code
+In src/, `schemas`, `compatibility`, `history`, `subjects` and `registry` hold the rules, each building on the one before, and do no I/O. `state` joins them to the journal. `protocol`, `talk` and `activity` parse, answer and log requests. NOTES.md has the rules that must always hold, and the questions that SPEC.md leaves open.
