@@ -3,7 +3,8 @@ import concurrency_check { Call, Timing }
 import sim
 import tasks
 import server/scenarios {
-  checkpoint, kill, power_loss, send_sigterm, set_disk_fault, start, wait, write_bytes,
+  checkpoint, close, kill, power_loss, send_sigterm, set_disk_fault, start, wait, write_bytes,
+  write_bytes_until,
 }
 import ./model { Model, Shape, Step, Topic, without_conflict }
 
@@ -243,6 +244,128 @@ test "each registration, refusal and mode change is logged with its subject and 
         `warn: line refused reason="bad_field" line="REGISTER orders id:what"`,
         `warn: line refused reason="unknown_command"`,
       ]
+  })
+}
+
+// ## Connections
+
+// This only listens, but it opens the connection if there isn't one.
+fn is_closed(connection: Str) -> Bool { write_bytes(connection, "", 100ms).is_closed() }
+
+// Sends all the requests in one write, and returns their replies.
+fn pipeline(connection: Str, requests: [Text]) -> List<Text> {
+  reply = write_bytes_until(
+    connection,
+    "{requests.join("\n")}\n",
+    40s,
+    so_far => so_far.bytes().count(byte => byte == '\n') >= requests.size,
+  )
+  reply.bytes().utf8_lossy().lines().map(line => copy line)
+}
+
+test "pipelined requests are run and answered in order, however slow the disk is" {
+  with_server(() => {
+    set_disk_fault(:slow(each(0s, 1s)))
+    turns: List<(Text, Text)> = [
+      ("ID 1", "ERR missing"),
+      ("REGISTER orders id:int", "OK 1 1 added"),
+      ("ID 1", "OK 1 1 live orders id:int"),
+      ("REGISTER orders id:what", "ERR bad_field"),
+      ("REGISTER orders id:bool", "ERR incompatible 1 2 id"),
+      ("DELETE orders 1", "OK 1 1 deleted"),
+      ("GET orders 0", "ERR bad_number"),
+      ("REGISTER orders id:bool", "OK 2 2 added"),
+      ("MODE orders", "OK backward"),
+      ("MODE orders none", "OK none"),
+      ("RESTORE orders 1", "OK 1 1 restored"),
+      ("GET orders latest", "OK 2 2 live orders id:bool"),
+    ]
+    expect pipeline("ann", turns.map(turn => turn.0)) == turns.map(turn => turn.1)
+  })
+}
+
+test "a pipeline's replies come before the error that closes its connection" {
+  with_server(() => {
+    (last, error) = each(("HELLO", "unknown_command"), (" ".repeat(257 << 10)[..], "line_too_long"))
+    reply = write_bytes("ann", "REGISTER orders id:int\nID 1\n{last}\n", 1s)
+    expect reply.bytes() == "OK 1 1 added\nOK 1 1 live orders id:int\nERR {error}\n"
+    expect reply.is_closed()
+  })
+}
+
+test "a reply isn't held back while a later change in its pipeline waits for the disk" {
+  with_server(() => {
+    set_disk_fault(:slow(5s))
+    expect write_bytes("ann", "ID 1\nREGISTER orders id:int\n", 1s).bytes() == "ERR missing\n"
+  })
+}
+
+type Cut = hang_up | silence | shutdown
+
+test "a line that's cut off before its newline isn't run" {
+  with_server(() => {
+    // The second line is valid as far as it goes, and would register a shorter schema for good.
+    sent = "REGISTER users id:long\nREGISTER orders id:long{each("", "\r")}"
+    expect write_bytes("ann", sent, 1s).bytes() == "OK 1 1 added\n"
+    match each(Cut.all) {
+      :hang_up => close("ann")
+      :silence => {}
+      :shutdown => restart_after(:shutdown)
+    }
+
+    wait(6m)
+    expect send("bo", "REGISTER orders id:long note:string?") == "OK 2 1 added"
+  })
+}
+
+test "a line that arrives a byte at a time is run once, when it's whole" {
+  with_server(() => {
+    for byte in "REGISTER orders id:long note:int?\r".bytes {
+      expect write_bytes("ann", [byte], 200ms).bytes().is_empty()
+    }
+
+    expect write_bytes("ann", "\n", 1s).bytes() == "OK 1 1 added\n"
+    expect send("ann", "ID 1") == "OK 1 1 live orders id:long note:int?"
+  })
+}
+
+test "a line can have 256 KiB, and no more" {
+  with_server(() => {
+    expect send("ann", "REGISTER orders id:long".pad_end(256 << 10)) == "OK 1 1 added"
+    expect send("ann", "REGISTER users id:long".pad_end((256 << 10) + 1)) == "ERR line_too_long"
+    expect send("bo", "ID 2") == "ERR missing"
+  })
+}
+
+test "a connection is closed once it has been idle for 5 minutes, and no sooner" {
+  with_server(() => {
+    // Each request starts the time again.
+    for _ in 0..each(0, 2) {
+      expect send("ann", "ID 1") == "ERR missing"
+      wait(4m)
+    }
+
+    expect send("ann", "ID 1") == "ERR missing"
+    expect not is_closed("silent")
+    wait(5m - 2s)
+    expect not is_closed("ann") and not is_closed("silent")
+    wait(4s)
+    expect is_closed("ann") and is_closed("silent")
+  })
+}
+
+test "a client has 30 seconds to send a line, even if it keeps sending" {
+  with_server(() => {
+    expect not is_closed("ann")
+    wait(1m)  // The time runs from the line's first byte.
+    for piece in ["REGISTER ", "orders ", "id:", "long"] {
+      expect write_bytes("ann", piece, 7s).end is :gave_up
+    }
+
+    expect not is_closed("ann")
+    wait(4s)
+    expect is_closed("ann")
+    expect send("bo", "ID 1") == "ERR missing"
   })
 }
 
