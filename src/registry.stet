@@ -108,6 +108,11 @@ pub spec fn Registry.is_sound(self) -> Bool {
   every _, subject in @subjects { subject.is_sound() }
 }
 
+// Granting the request would take memory for a new version or a new subject.
+pub spec fn Registry.lacks_place_for(self, name: Name, request: Request) -> Bool {
+  not @subjects.has(name) or (request is :register(schema) and not @subject(name).has(schema))
+}
+
 spec fn Registry.preserves(self, before: Registry) -> Bool {
   every name, was in before.subjects {
     @subjects.get(name) is some(now) and every at, version in was.versions {

@@ -33,6 +33,8 @@ pub fn State.replay(edit self, record: [u8]) -> Bool {
 
 // The journal isn't synced yet when this returns, so the answer isn't safe to send.
 pub fn State.submit(edit self, subject: Name, request: Request) -> Answer {
+  spec was = (old @registry).subject(subject)
+
   // **Rules 1 and 3.** No request leaves a mode broken, or a schema in a subject twice.
   claim if (old @registry).is_sound() { @registry.is_sound() }
 
@@ -40,6 +42,28 @@ pub fn State.submit(edit self, subject: Name, request: Request) -> Answer {
   claim match result {
     :accepted(receipt) => @registry.subject(subject).has_granted(request, receipt)
     else => identical(@registry, old @registry)
+  }
+
+  // **Rule 2.** A request is accepted, unless there's a true reason to refuse it, the journal won't
+  // take it, or it needs memory that isn't there.
+  claim match result {
+    :accepted(_) => true
+    :refused(refusal) => was.is_true_reason(request, refusal)
+    :not_saved => wal.write failed _
+      or (config.has_memory_for_growth returned false
+        and (old @registry).lacks_place_for(subject, request))
+    :found(_) | :mode(_) | :unconfirmed => false
+  }
+
+  // **Rule 3.** A schema that the subject already has gets that version's ID and number.
+  claim if was.is_sound() and result is :accepted(receipt) {
+    was.reuses_known_schema(request, receipt)
+  }
+
+  // Asking for what's already so, as by registering a live schema again or repeating a request that
+  // was accepted, always succeeds and changes nothing.
+  claim if was.is_sound() and was.is_as_asked(request) {
+    result is :accepted(_) and identical(@registry, old @registry)
   }
 
   // **Rule 5.** A change is made only after the journal has taken it, and then it always is.

@@ -59,6 +59,18 @@ fn Subject.number_of(self, schema: Schema) -> Number? {
     number <= @versions.size and @versions[number - 1].schema == schema
   }
 
+  claim if @is_sound() {
+    every at, version in @versions {
+      if version.schema == schema { result == at + 1 }
+    }
+  }
+
+  prove every first in @versions {
+    every second in @versions {
+      if first.schema == schema and second.schema == schema { first.schema == second.schema }
+    }
+  }
+
   at = try @versions.find_where(version => version.schema == schema)
   at + 1
 }
@@ -67,16 +79,7 @@ pub fn Subject.decide(self, request: Request, next_id: Id) -> Decision {
   claim if succeeds and result.change is some(change) { @fits(change) and @is_safe(change) }
 
   // **Rule 2.** Each refusal is for a true reason.
-  claim if fails :incompatible(conflict) { @is_real(request, conflict) }
-  claim if fails :missing {
-    request is :delete(number) | :restore(number) and number > @versions.size
-  }
-
-  claim if fails :too_many_versions {
-    request is :register(schema) and not @has(schema) and @versions.size >= 1_000
-  }
-
-  claim never fails :deleted
+  claim if fails refusal { @is_true_reason(request, refusal) }
 
   // **Rule 3.** A schema that's already here gets its own ID and number. If it's live, it always
   // does.
@@ -87,6 +90,9 @@ pub fn Subject.decide(self, request: Request, next_id: Id) -> Decision {
           and id == @versions[number - 1].id))
       and if @versions[number - 1].is_live { succeeds and result.change is none }
   }
+
+  claim if @is_sound() and succeeds { @reuses_known_schema(request, result.receipt) }
+  claim if @is_sound() and @is_as_asked(request) { succeeds and result.change is none }
 
   match request {
     :register(schema) => @decide_register(schema, next_id)
@@ -175,7 +181,7 @@ pub spec fn Subject.is_sound(self) -> Bool {
   }
 }
 
-spec fn Subject.has(self, schema: Schema) -> Bool {
+pub spec fn Subject.has(self, schema: Schema) -> Bool {
   any version in @versions { version.schema == schema }
 }
 
@@ -186,6 +192,38 @@ pub spec fn Subject.is_safe(self, change: Change) -> Bool {
     :delete(_) => true
     :restore(number) => number <= @versions.size
       and history.admits(@versions, @mode, number, @versions[number - 1].schema)
+  }
+}
+
+pub spec fn Subject.is_true_reason(self, request: Request, refusal: Refusal) -> Bool {
+  opaque
+  match refusal {
+    :incompatible(conflict) => @is_real(request, conflict)
+    :missing => request is :delete(number) | :restore(number) and number > @versions.size
+    :too_many_versions =>
+      request is :register(schema) and not @has(schema) and @versions.size >= 1_000
+    :deleted => false
+  }
+}
+
+// If the request registers a schema that's already here, the receipt has its ID and number.
+pub spec fn Subject.reuses_known_schema(self, request: Request, receipt: Receipt) -> Bool {
+  opaque
+  every at, version in @versions {
+    if request is :register(schema) and version.schema == schema {
+      receipt is :version(id, number, _) and id == version.id and number == at + 1
+    }
+  }
+}
+
+// Things are already as the request asks.
+pub spec fn Subject.is_as_asked(self, request: Request) -> Bool {
+  opaque
+  match request {
+    :register(schema) => any version in @versions { version.is_live and version.schema == schema }
+    :set_mode(mode) => @mode == mode
+    :delete(number) => @versions.get(number - 1) is some(version) and not version.is_live
+    :restore(number) => @versions.get(number - 1) is some(version) and version.is_live
   }
 }
 
