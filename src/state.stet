@@ -44,6 +44,12 @@ pub fn State.submit(edit self, subject: Name, request: Request) -> Answer {
     else => identical(@registry, old @registry)
   }
 
+  // A request that's accepted changes nothing else, in its own subject or in any other.
+  claim if result is :accepted(receipt) { @registry.subject(subject).differs_only_by(was, receipt) }
+  claim every other: Name {
+    other == subject or identical(@registry.subject(other), (old @registry).subject(other))
+  }
+
   // **Rule 2.** A request is accepted, unless there's a true reason to refuse it, the journal won't
   // take it, or it needs memory that isn't there.
   claim match result {

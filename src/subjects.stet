@@ -260,3 +260,25 @@ pub spec fn Subject.has_granted(self, request: Request, receipt: Receipt) -> Boo
     :set_mode(_) => false
   }
 }
+
+// Since `was`, nothing has changed but the mode or the one version that the receipt names, and the
+// receipt says truly what happened to that.
+pub spec fn Subject.differs_only_by(self, was: Subject, receipt: Receipt) -> Bool {
+  match receipt {
+    :mode(_, previous) => previous == was.mode and identical(@versions, was.versions)
+    :version(_, number, outcome) => @mode == was.mode and match outcome {
+      :added => number == was.versions.size + 1
+        and @versions.size == number
+        and identical(@versions[..number - 1], was.versions)
+      :deleted => @has_flipped(was, number, false)
+      :restored => @has_flipped(was, number, true)
+      :unchanged => identical(@versions, was.versions)
+    }
+  }
+}
+
+spec fn Subject.has_flipped(self, was: Subject, number: Number, is_live: Bool) -> Bool {
+  was.versions.get(number - 1) is some(version)
+    and version.is_live != is_live
+    and identical(@versions, was.versions.with_item_at(number - 1, Version { ..version, is_live }))
+}
