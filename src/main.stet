@@ -9,8 +9,15 @@ import system
 import tasks
 import server/listener
 import server/wal
+import ./registry
 import ./state { Shared, State }
 import ./talk
+
+// **Rule 5.** Nothing goes around the claims on `submit` and `replay`, to change the registry
+// without the journal or the journal without the registry.
+claim never uses State.apply except [State.submit, State.replay]
+claim never uses registry.Registry.apply except [State.submit, State.replay]
+claim never uses wal.write except [State.submit]
 
 data Options is cli.Cli {
   listen: net.Address,  // where clients connect

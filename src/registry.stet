@@ -97,6 +97,11 @@ pub fn Registry.apply(edit self, take entry: Entry) {
     @is_sound()
   }
 
+  claim @subject(entry.subject).is_result_of((old self).subject(entry.subject), entry.change)
+  claim every other: Name {
+    other == entry.subject or identical(@subject(other), (old self).subject(other))
+  }
+
   Entry { subject, change } = take entry
   if change is :add(number, _, _) { @places.push(Place { subject, number }) }
   @subjects.get_or_insert(subject, Subject.new()).apply(change)
@@ -106,6 +111,13 @@ pub fn Registry.apply(edit self, take entry: Entry) {
 
 pub spec fn Registry.is_sound(self) -> Bool {
   every _, subject in @subjects { subject.is_sound() }
+}
+
+pub spec fn Registry.id_count(self) -> Int { @places.size }
+
+// Each ID leads to the same place in both, and each subject has the same mode and versions.
+pub spec fn Registry.is_same_as(self, other: Registry) -> Bool {
+  @places == other.places and every name: Name { identical(@subject(name), other.subject(name)) }
 }
 
 // Granting the request would take memory for a new version or a new subject.
@@ -121,4 +133,13 @@ spec fn Registry.preserves(self, before: Registry) -> Bool {
         and identical(kept.schema, version.schema)
     }
   }
+}
+
+// The subjects settle all the rest.
+pub proof fn same_subjects_are_enough(first: Registry, second: Registry) {
+  require first.id_count() == second.id_count()
+  require every name: Name { identical(first.subject(name), second.subject(name)) }
+
+  claim first.is_same_as(second)
+  claim if second.is_sound() { first.is_sound() }
 }

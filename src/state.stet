@@ -5,15 +5,26 @@ import bytes
 import server/config
 import server/wal
 import ./compatibility { Mode }
+import ./journal
 import ./registry { Entry, Found, Query, Registry }
 import ./schemas { Name }
 import ./subjects { Receipt, Refusal, Request }
 
 pub shared port Shared = State { submit, find, mode, version_concerned }
 
-pub type State { registry: Registry }
+pub type State {
+  registry: Registry,
+  entries: ProofOnly<List<Entry>> = proof_only([]),  // all that has been replayed or journaled
+}
+  // **Rule 5.** The registry is always just what its journal says.
+  claim journal.describes(@entries, @registry)
+  claim journal.is_in_order(@entries)
 
-pub fn State.new() -> State { State { registry: Registry.new() } }
+pub fn State.new() -> State {
+  claim result.entries.is_empty()
+
+  State { registry: Registry.new() }
+}
 
 pub type Answer =
   | accepted(Receipt)
@@ -25,9 +36,19 @@ pub type Answer =
 
 // Applies a record of the journal at startup. Returns false if it can't be the next one.
 pub fn State.replay(edit self, record: [u8]) -> Bool {
+  claim every entry: Entry {
+    if bytes.spells(record, entry) {
+      result == journal.can_follow(old @entries, entry)
+        and if result { identical(@entries, old @entries + [entry]) }
+    }
+  }
+
+  claim result or identical(self, old self)
+
+  proof maps_go_by_entries()
   entry = bytes.try_decode<Entry>(record) else return false
   if not @registry.fits(entry) { return false }
-  @registry.apply(entry)
+  @apply(entry)
   true
 }
 
@@ -77,6 +98,15 @@ pub fn State.submit(edit self, subject: Name, request: Request) -> Answer {
   claim after wal.write returned _ { Registry.apply called }
   claim wal.write.calls.size <= 1
 
+  // `entries` grows by just what the journal has taken.
+  claim every wal.write(record) returned _ {
+    @entries.last() is some(entry)
+      and bytes.spells(record, entry)
+      and identical(@entries, old @entries + [entry])
+  }
+
+  claim wal.write returned _ or identical(self, old self)
+
   decision = @registry.decide(subject, request) catch refusal { return :refused(refusal) }
   change = decision.change else return :accepted(decision.receipt)
   entry = Entry { subject, change }
@@ -90,8 +120,15 @@ pub fn State.submit(edit self, subject: Name, request: Request) -> Answer {
     return :not_saved
   }
 
-  @registry.apply(entry)
+  @apply(entry)
   :accepted(decision.receipt)
+}
+
+fn State.apply(edit self, take entry: Entry) {
+  require @registry.fits(entry)
+
+  @entries = proof_only(@entries + [entry])
+  @registry.apply(entry)
 }
 
 pub fn State.find(self, query: Query) -> Answer {
@@ -102,4 +139,27 @@ pub fn State.mode(self, subject: Name) -> Answer { :mode(@registry.subject(subje
 
 pub fn State.version_concerned(self, subject: Name, request: Request) -> Int {
   @registry.subject(subject).version_concerned(request)
+}
+
+// **Rule 5.** Given the records that any state has journaled or replayed, a new server accepts them
+// all, and ends up with that state's IDs, numbers, schemas, modes and deletions. Nothing calls
+// this, and it's only here to be proved.
+pub fn replay_rebuilds(told: State, records: [List<u8>]) -> ProofOnly<Bool> {
+  proved require records.size == told.entries.size
+    and every at, record in records { bytes.spells(record, told.entries[at]) }
+
+  claim result
+
+  var replayed = State.new()
+  for at, record in records {
+    invariant identical(replayed.entries, told.entries[..at])
+
+    if not replayed.replay(record) { return proof_only(false) }
+  }
+
+  proof registry.same_subjects_are_enough(replayed.registry, told.registry)
+  proof_only(
+    replayed.registry.is_same_as(told.registry)
+      and if told.registry.is_sound() { replayed.registry.is_sound() }
+  )
 }

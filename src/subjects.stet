@@ -163,6 +163,7 @@ pub fn Subject.apply(edit self, take change: Change) {
   require @fits(change)
 
   claim if (old self).is_sound() and (old self).is_safe(change) { @is_sound() }
+  claim @is_result_of(old self, change)
 
   match take change {
     :add(_, id, schema) => @versions.push(Version { id, schema })
@@ -281,4 +282,23 @@ spec fn Subject.has_flipped(self, was: Subject, number: Number, is_live: Bool) -
   was.versions.get(number - 1) is some(version)
     and version.is_live != is_live
     and identical(@versions, was.versions.with_item_at(number - 1, Version { ..version, is_live }))
+}
+
+pub spec fn Subject.is_result_of(self, was: Subject, change: Change) -> Bool {
+  identical(@versions, changed(was.versions, change))
+    and @mode == if change is :set_mode(mode) { mode } else { was.mode }
+}
+
+pub spec fn changed(versions: [Version], change: Change) -> [Version] {
+  match change {
+    :add(_, id, schema) => versions + [Version { id, schema, is_live: true }]
+    :set_mode(_) => versions
+    :delete(number) => marked(versions, number, false)
+    :restore(number) => marked(versions, number, true)
+  }
+}
+
+spec fn marked(versions: [Version], number: Int, is_live: Bool) -> [Version] {
+  version = versions.get(number - 1) else return versions
+  versions.with_item_at(number - 1, Version { ..version, is_live })
 }
