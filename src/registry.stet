@@ -50,19 +50,8 @@ pub data Found { subject: Name, number: Number, version: Version }
 
 pub fn Registry.find(self, query: Query) -> Found {
   // A fetch returns the version that was asked for, and every ID that was given out can be fetched.
-  claim if succeeds {
-    @subject(result.subject).versions.get(result.number - 1) is some(version)
-      and identical(version, result.version)
-  }
-
-  claim if query is :by_id(id) {
-    succeeds == (id <= @places.size) and (fails or result.version.id == id)
-  }
-
-  claim if query is :by_number(name, number) {
-    succeeds == (@subject(name).versions.get(number - 1) is some(version) and version.is_live)
-      and (fails or (result.subject == name and result.number == number))
-  }
+  claim if succeeds { @answers(query, result) }
+  claim if fails refusal { @is_true_reason(query, refusal) }
 
   place = match query {
     :by_id(id) => @places.get(id - 1) else fail Refusal.missing
@@ -114,6 +103,34 @@ pub spec fn Registry.is_sound(self) -> Bool {
 }
 
 pub spec fn Registry.id_count(self) -> Int { @places.size }
+
+// `found` is the version that the query asks for, just as the registry has it.
+pub spec fn Registry.answers(self, query: Query, found: Found) -> Bool {
+  versions = @subject(found.subject).versions
+  versions.get(found.number - 1) is some(version)
+    and identical(version, found.version)
+    and match query {
+      :by_id(id) => version.id == id
+      :by_number(name, number) =>
+        found.subject == name and found.number == number and version.is_live
+      :latest(name) => found.subject == name
+        and version.is_live
+        and every at, other in versions { at < found.number or not other.is_live }
+    }
+}
+
+// There's no such version, or it's deleted.
+pub spec fn Registry.is_true_reason(self, query: Query, refusal: Refusal) -> Bool {
+  match query {
+    :by_id(id) => refusal is :missing and id > @places.size
+    :by_number(name, number) => match @subject(name).versions.get(number - 1) {
+      some(version) => refusal is :deleted and not version.is_live
+      none => refusal is :missing
+    }
+    :latest(name) => refusal is :missing
+      and every version in @subject(name).versions { not version.is_live }
+  }
+}
 
 // Each ID leads to the same place in both, and each subject has the same mode and versions.
 pub spec fn Registry.is_same_as(self, other: Registry) -> Bool {

@@ -132,10 +132,20 @@ fn State.apply(edit self, take entry: Entry) {
 }
 
 pub fn State.find(self, query: Query) -> Answer {
+  claim match result {
+    :found(found) => @registry.answers(query, found)
+    :refused(refusal) => @registry.is_true_reason(query, refusal)
+    else => false
+  }
+
   :found(@registry.find(query) catch refusal { return :refused(refusal) })
 }
 
-pub fn State.mode(self, subject: Name) -> Answer { :mode(@registry.subject(subject).mode) }
+pub fn State.mode(self, subject: Name) -> Answer {
+  claim result is :mode(mode) and mode == @registry.subject(subject).mode
+
+  :mode(@registry.subject(subject).mode)
+}
 
 pub fn State.version_concerned(self, subject: Name, request: Request) -> Int {
   @registry.subject(subject).version_concerned(request)
