@@ -17,6 +17,31 @@ pub const options: listener.Options = listener.Options {
 }
 
 pub fn handle_connection(edit connection: listener.Connection) {
+  // Only a whole line is run, just as it was parsed.
+  claim never uses Shared except [run]
+  claim before run(command) {
+    last listener.Connection.read_line returned line
+      and last protocol.parse(parsed) returned wanted
+      and parsed == line
+      and identical(wanted, command)
+  }
+
+  // Each line is run at most once and gets one reply, before the next one is read.
+  claim before run(_) { run.calls.size < listener.Connection.read_line.calls.size }
+  claim before listener.Connection.read_line(_, _) {
+    listener.Connection.send.calls.size == listener.Connection.read_line.calls.size
+  }
+
+  // A command's reply is made from its own answer.
+  claim before listener.Connection.send(_, reply) {
+    if last protocol.parse returned _ {
+      last run returned answer
+        and last protocol.format_answer(given) returned text
+        and identical(given, answer)
+        and reply == "{text}\n"
+    }
+  }
+
   loop {
     connection.mark_idle()  // A shutdown doesn't wait for a connection that is between requests.
     line = connection.read_line(max_line_size)
@@ -39,6 +64,27 @@ fn run(command: Command) -> Answer {
   // **Rule 5.** No answer says anything about the registry until the journal is on disk.
   claim result is :not_saved | :unconfirmed or wal.wait_synced returned true
 
+  // That wait is for all that the journal had taken by the time the registry answered.
+  claim before wal.wait_synced(awaited) {
+    has_asked() and last wal.last_seq returned newest and awaited == newest
+  }
+
+  claim before wal.last_seq() { has_asked() }
+  claim Shared.submit.calls.size + Shared.find.calls.size + Shared.mode.calls.size <= 1
+
+  // The client gets the registry's own answer to this very command, unless the wait fails.
+  claim (result is :unconfirmed and wal.wait_synced returned false) or match command {
+    :submit(subject, request) => any Shared.submit(name, asked) returned answer {
+      name == subject and identical(asked, request) and identical(answer, result)
+    }
+    :find(query) => any Shared.find(asked) returned answer {
+      asked == query and identical(answer, result)
+    }
+    :get_mode(subject) => any Shared.mode(name) returned answer {
+      name == subject and identical(answer, result)
+    }
+  }
+
   match command {
     :submit(subject, request) => {
       submitted = Shared.submit(subject, request)
@@ -54,6 +100,10 @@ fn run(command: Command) -> Answer {
     :find(query) => once_on_disk(Shared.find(query))
     :get_mode(subject) => once_on_disk(Shared.mode(subject))
   }
+}
+
+spec fn has_asked() -> Bool {
+  Shared.submit returned _ or Shared.find returned _ or Shared.mode returned _
 }
 
 // Even a fetch or a refusal waits, since it may rest on another client's change that isn't on disk
