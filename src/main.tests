@@ -459,9 +459,9 @@ test "a shutdown waits for a change that has begun" {
 // ## Against the model
 
 // Most steps are changes to one subject, so that its history grows long enough to matter.
-fn random_step() -> Step {
+fn random_step(highest: Int = 4) -> Step {
   topic: Topic = if Sim.below(4) == 0 { :users } else { :orders }
-  number = model.Small(1 + Sim.below(4))
+  number = model.Ordinal(1 + Sim.below(highest))
   match Sim.below(14) {
     0..=4 => :register(topic, Shape {
       a: sim.one_of(model.Slot.all),
@@ -479,17 +479,55 @@ fn random_step() -> Step {
 
 type Steps = List<Step> where it.size <= 10
 
+fn crowded(steps: [Step]) -> List<Step> { steps.map(step => step.among_first_four()) }
+
 test "the server agrees with the model, across restarts" (opening: Steps, ending: Ending) {
   with_server(() => {
     var expected = Model {}
     for round in 0..3 {
-      steps = if round == 0 { opening } else { List.filled_by(25, _ => random_step()) }
+      steps = if round == 0 { crowded(opening) } else { List.filled_by(25, _ => random_step()) }
       for step in steps {
         line = step.line()
         expect (line, without_conflict(send("client-{round}", line))) == (line, expected.run(step))
       }
 
       restart_after(ending)
+    }
+  })
+}
+
+fn expect_agreement(connection: Str, edit expected: Model, steps: [Step]) {
+  replies = pipeline(connection, steps.map(step => step.line()))
+  expect replies.size == steps.size
+  for at, step in steps {
+    expect (step.line(), without_conflict(replies[at])) == (step.line(), expected.run(step))
+  }
+}
+
+// One subject starts with all 36 schemas and no mode. The other has those that its mode admits.
+fn long_opening(level: model.Level) -> List<Step> {
+  var steps: List<Step> = [:set_mode(:orders, :off), :set_mode(:users, level)]
+  for a in model.Slot.all {
+    for b in model.Slot.all {
+      steps.extend([:register(:orders, Shape { a, b }), :register(:users, Shape { a, b })])
+    }
+  }
+
+  steps
+}
+
+test "a long history agrees with the model in full, before and after each restart" (
+  level: model.Level,
+  ending: Ending,
+) {
+  with_server(() => {
+    var expected = Model {}
+    expect_agreement("opener", edit expected, long_opening(level))
+    for round in 0..2 {
+      expect_agreement("writer-{round}", edit expected, List.filled_by(80, _ => random_step(38)))
+      expect_agreement("writer-{round}", edit expected, expected.audit())
+      restart_after(ending)
+      expect_agreement("auditor-{round}", edit expected, expected.audit())
     }
   })
 }
@@ -559,7 +597,7 @@ test "registrations that race match some order of the same calls, and so does th
 
 test "any commands that race match some order of the same calls" (opening: Steps) {
   with_server(() => {
-    opened = take_turns("opener", opening)
+    opened = take_turns("opener", crowded(opening))
     plans = List.filled_by(3, _ => List.filled_by(4, _ => random_step()))
     history = [opened] + take_turns_at_once(plans)
     expect_all_answered(history)

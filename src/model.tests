@@ -3,7 +3,7 @@
 
 pub type Topic = orders | users
 pub type Level = off | backward | forward | full
-pub type Small = Int where 1 <= it <= 4
+pub type Ordinal = Int where it >= 1  // a version's number or its ID
 
 // Every schema has a field `id`, and may have the fields `a` and `b`.
 pub type Slot = absent | int | maybe_int | long | maybe_long | maybe_string
@@ -12,12 +12,25 @@ pub data Shape { a: Slot, b: Slot }
 pub type Step =
   | register(Topic, Shape)
   | set_mode(Topic, Level)
-  | delete(Topic, Small)
-  | restore(Topic, Small)
-  | get(Topic, Small)
+  | delete(Topic, Ordinal)
+  | restore(Topic, Ordinal)
+  | get(Topic, Ordinal)
   | latest(Topic)
   | get_mode(Topic)
-  | by_id(Small)
+  | by_id(Ordinal)
+
+// The same step with a number from 1 to 4, so that it meets the others in a short history.
+pub fn Step.among_first_four(self) -> Step {
+  match self {
+    :delete(topic, number) => :delete(topic, up_to_four(number))
+    :restore(topic, number) => :restore(topic, up_to_four(number))
+    :get(topic, number) => :get(topic, up_to_four(number))
+    :by_id(id) => :by_id(up_to_four(id))
+    :register(_, _) | :set_mode(_, _) | :latest(_) | :get_mode(_) => self
+  }
+}
+
+fn up_to_four(number: Ordinal) -> Ordinal { 1 + (number - 1) % 4 }
 
 fn Level.word(self) -> Str {
   if self is :off { "none" } else { @name }
@@ -94,6 +107,17 @@ pub fn Model.run(edit self, step: Step) -> Text {
   if not @breaks_a_mode() { return reply }
   self = before
   "ERR incompatible"
+}
+
+// Steps that read back all that there is, and look just past the end of it.
+pub fn Model.audit(self) -> List<Step> {
+  var steps = List.filled_by(@rows.size + 1, at => Step.by_id(at + 1))
+  for topic in Topic.all {
+    steps.extend([:get_mode(topic), :latest(topic)])
+    for number in 1..=@rows.count(row => row.topic == topic) + 1 { steps.push(:get(topic, number)) }
+  }
+
+  steps
 }
 
 // More than one pair of versions may break a mode, and the model doesn't say which is named.

@@ -37,6 +37,7 @@ fn main() {
     ("REGISTER {subject} {schema(1_001)}", "ERR too_many_versions"),
     ("DELETE {subject} 500", "OK 500 500 deleted"),
     ("RESTORE {subject} 500", "OK 500 500 restored"),
+    ("DELETE {subject} 999", "OK 999 999 deleted"),
   ] {
     expect_prompt_reply(writer, request, reply)
   }
@@ -48,6 +49,7 @@ fn main() {
   }
 
   expect_prompt_reply(writer, "MODE varied full", "OK full")
+  expect_prompt_reply(writer, "DELETE varied 1000", "OK 2000 1000 deleted")
 
   _ = exec.stop(first, :kill, 10s)
   second = server.start()
@@ -55,5 +57,8 @@ fn main() {
   expect_prompt_reply(reader, "MODE {subject}", "OK full")
   expect_prompt_reply(reader, "ID 500", "OK 500 500 live {subject} {schema(500)}")
   expect_prompt_reply(reader, "GET {subject} latest", "OK 1000 1000 live {subject} {schema(1_000)}")
+  expect_prompt_reply(reader, "ID 999", "OK 999 999 deleted {subject} {schema(999)}")
+  expect_prompt_reply(reader, "GET varied 1000", "ERR deleted")
+  expect_prompt_reply(reader, "REGISTER another id:int", "OK 2001 1 added")
   _ = exec.stop(second, :term, 10s)
 }
