@@ -409,6 +409,32 @@ test "a restart brings back every ID, number, mode and deletion" {
   })
 }
 
+// A data folder that an earlier build of the server wrote, less its padding. Don't make it again
+// to get this test to pass: every journal that's in use would then be read wrongly too.
+const old_journal: [u8] = embed "golden/journal.0"
+const old_spare: [u8] = embed "golden/journal.1"
+const old_end: [u8] = embed "golden/journal.end"
+
+test "a journal that an earlier build wrote still gives the same IDs" {
+  files: List<(Str, [u8])> = [
+    ("backup/journal.0", old_journal),
+    ("backup/journal.1", old_spare),
+    ("backup/journal.end", old_end),
+  ]
+  settings: List<Str> = ["--listen", "127.0.0.1:8090", "--data", "backup"]
+  scenarios.run(main, settings: settings, files: files, () => converse("ann", [
+    ("ID 1", "OK 1 1 live orders note:string? id:int"),
+    ("ID 2", "OK 2 1 live users a:bool b:int? c:long d:float? e:double f:string g:bytes?"),
+    ("ID 3", "OK 3 2 live orders id:long"),
+    ("ID 4", "OK 4 2 deleted users a:int"),
+    ("MODE orders", "OK backward"),
+    ("MODE users", "OK full"),
+    ("MODE refunds", "OK forward"),
+    ("MODE invoices", "OK backward"),
+    ("REGISTER orders id:long total:long?", "OK 5 3 added"),
+  ]))
+}
+
 test "a change that the disk has no room for isn't made, and fetches go on" {
   with_server(() => {
     expect send("ann", "REGISTER orders id:int") == "OK 1 1 added"

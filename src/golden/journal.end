@@ -1,0 +1,2 @@
+
+1735696269 551 13 1 15
