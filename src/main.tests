@@ -209,6 +209,10 @@ test "a shutdown doesn't wait for an idle client" {
   })
 }
 
+fn activity_in(log: [Text]) -> List<Text> {
+  log.filter(line => line.starts_with("info: ") or line.starts_with("warn: "))
+}
+
 test "each registration, refusal and mode change is logged with its subject and version" {
   with_server(() => {
     since = checkpoint()
@@ -229,21 +233,19 @@ test "each registration, refusal and mode change is logged with its subject and 
       _ = send("ann", request)
     }
 
-    expect since.log_lines()
-        .filter(line => line.starts_with("info: ") or line.starts_with("warn: "))
-      == [
-        `info: registration subject="orders" version=1 id=1 outcome="added"`,
-        `info: registration subject="orders" version=1 id=1 outcome="unchanged"`,
-        `warn: registration refused subject="orders" version=2 reply="ERR incompatible 1 2 id"`,
-        `info: mode change subject="orders" version=1 from="backward" to="none"`,
-        `info: registration subject="orders" version=2 id=2 outcome="added"`,
-        `warn: mode change refused subject="orders" version=2 to="full" reply="ERR incompatible 1 2 id"`,
-        `info: deletion subject="orders" version=1 id=1 outcome="deleted"`,
-        `info: restore subject="orders" version=1 id=1 outcome="restored"`,
-        `warn: restore refused subject="orders" version=9 reply="ERR missing"`,
-        `warn: line refused reason="bad_field" line="REGISTER orders id:what"`,
-        `warn: line refused reason="unknown_command"`,
-      ]
+    expect activity_in(since.log_lines()) == [
+      `info: registration subject="orders" version=1 id=1 outcome="added"`,
+      `info: registration subject="orders" version=1 id=1 outcome="unchanged"`,
+      `warn: registration refused subject="orders" version=2 reply="ERR incompatible 1 2 id"`,
+      `info: mode change subject="orders" version=1 from="backward" to="none"`,
+      `info: registration subject="orders" version=2 id=2 outcome="added"`,
+      `warn: mode change refused subject="orders" version=2 to="full" reply="ERR incompatible 1 2 id"`,
+      `info: deletion subject="orders" version=1 id=1 outcome="deleted"`,
+      `info: restore subject="orders" version=1 id=1 outcome="restored"`,
+      `warn: restore refused subject="orders" version=9 reply="ERR missing"`,
+      `warn: line refused reason="bad_field" line="REGISTER orders id:what"`,
+      `warn: line refused reason="unknown_command"`,
+    ]
   })
 }
 
@@ -464,6 +466,25 @@ test "nobody is shown an ID that isn't on disk yet" {
     expect send("ann", "REGISTER orders id:long") == "OK 2 2 unchanged"
     restart_after(:power_loss)
     expect send("cy", "ID 2") == "OK 2 2 live orders id:long"
+  })
+}
+
+test "the log doesn't call a change done if the disk let it down" {
+  with_server(() => {
+    since = checkpoint()
+    expect send("ann", "MODE orders full") == "OK full"
+    set_disk_fault(:full)
+    expect send("ann", "REGISTER orders id:int") == "ERR not_saved"
+    set_disk_fault(:ok)
+    wait(5s)
+    set_disk_fault(:error)
+    expect send("ann", "REGISTER orders id:int") == "ERR unconfirmed"
+
+    expect activity_in(since.log_lines()) == [
+      `info: mode change subject="orders" version=0 from="backward" to="full"`,
+      `warn: registration refused subject="orders" version=1 reply="ERR not_saved"`,
+      `warn: registration unconfirmed subject="orders" version=1 reply="ERR unconfirmed"`,
+    ]
   })
 }
 
