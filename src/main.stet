@@ -43,7 +43,14 @@ fn main() {
   folder: Path = options.data?.path() else "data"
 
   var replayed = State.new()
-  var journal = wal.open(folder, "journal", record => replayed.replay(record))
+  var journal = wal.open(folder, "journal", record => {
+    // Every record is replayed, and the journal is told if one is refused.
+    claim last State.replay(_, given) returned is_next and given == record and result == is_next
+    claim State.replay.calls.size <= 1
+
+    replayed.replay(record)
+  })
+
   journal.disable_checkpoints()  // The journal is the registry's history, so all of it is kept.
 
   with wal.Wal = edit journal {
