@@ -19,6 +19,10 @@ pub type State {
   // **Rule 5.** The registry is always just what its journal says.
   claim journal.describes(@entries, @registry)
   claim journal.is_in_order(@entries)
+  // No method forgets or rewrites an entry, including one that's added later.
+  claim every method {
+    @entries.size >= old @entries.size and identical(@entries[..old @entries.size], old @entries)
+  }
 
 pub fn State.new() -> State {
   claim result.entries.is_empty()
