@@ -47,20 +47,37 @@ One schema can *read* another's records if each of its required fields is requir
 Under `backward`, each live version has to read the records of **all** earlier live ones, and under `forward`, of all later ones. `full` is both. A registration, a restore or a change of mode is refused if that wouldn't hold afterward.
 
 ## What's proved
+The rules:
 - Two schemas count as compatible just when the reader accepts whatever the writer may put in each field.
-- If every pair of live versions satisfies its subject's mode, and no subject has a schema twice, then that's still so after any request. It's so for an empty registry.
-- When a change is refused as incompatible, the two versions that are named really would break the mode, in that field.
-- Registering a schema that the subject already has never gives a new ID or number.
-- No two versions have the same ID. No change, live or replayed, removes a version or alters its ID, number or schema. A lookup by ID or number finds the version that was asked for.
-- A change that's accepted has been carried out, and one that's refused or not saved has changed nothing.
-- A change is made only after the journal has taken that very change. An answer about the registry is given only after a wait for the journal's sync has succeeded.
-- No index, sum or contract in this program's own code can fail.
+- If every pair of live versions satisfies its subject's mode, and no subject has a schema twice, then that's still so after any request, and after a replay of that registry's journal. It's so for an empty registry.
+- No two versions have the same ID. No change, live or replayed, removes a version or alters its ID, number or schema.
+
+A request, once it has been parsed:
+- A change is accepted unless the reason that's given is true. If it's `incompatible`, the two versions that are named really would break the mode, in that field. If it's `not_saved`, the journal refused it, or it needed a new version or subject when memory was full.
+- A change that's accepted has been carried out, and its answer says truly whether a version was added, deleted, restored or unchanged. It has changed no other version, mode or subject. One that's refused or not saved has changed nothing.
+- Registering a schema that the subject already has never gives a new ID or number. Asking for what's already so, as by registering a live schema again, is accepted and changes nothing.
+- A fetch finds the version that was asked for, including `latest`, and is only refused if that's missing or deleted.
+
+The journal:
+- A change is made only after the journal has taken that very change, and nothing else writes to the journal.
+- Given the records that a server has journaled, in order, a replay accepts them all, and rebuilds the same IDs, numbers, schemas, modes and deletions. That covers encoding and decoding the records, and any number of restarts. It takes two maps with the same entries in the same order to be the same.
+- An answer about the registry is given only after a wait for the journal's sync has succeeded, and that wait is for all that had been journaled when the answer was worked out.
+
+A connection:
+- Only a line that has ended in a newline is run, and only once. Its reply is made from the registry's answer to that very command, or is `unconfirmed` if the wait for the sync failed. Each line's reply is handed to the connection before the next line is read.
+
+No index, sum or contract in this program's own code can fail. The proofs take Stet's libraries on trust, including the journal's files and the sockets.
+
+## What's checked at run time
+At each start, replay checks that every record can come next, so that a new version has the next ID and number, and the server won't serve otherwise. It doesn't judge compatibility again.
 
 ## What's only tested
-- That a replay rebuilds all that clients were told, and that the wait for the sync covers everything that an answer rests on. Simulations try crashes, power losses, full disks and failed syncs. At each start, replay also checks that every new version has the next ID and number, and won't serve otherwise. It doesn't judge compatibility again.
-- That clients who act at once get the answers of some sequential order, which a plain model of the registry checks.
-- Parsing requests, writing replies, finding `latest`, and the log.
+- That a restart is given back every record that was synced, in order, and that the server then serves what it replayed. Simulations try crashes, power losses, full disks and failed syncs. A journal from an earlier build is replayed too.
+- That clients who act at once get the answers of some sequential order, which a plain model of the registry checks. It also checks histories of up to 36 versions in full, across restarts.
+- Parsing requests, the wording of replies, and the log.
+- The limits on connections: the idle time, the time and size of a line, and `busy`.
+- The options, the exit codes, and that other users can't read the journal.
 - The largest sizes, and running out of memory. On a subject of a million fields, the slowest command took about 0.2 s, during which other clients wait.
 
 ## The code
-In src/, `schemas`, `compatibility`, `history`, `subjects` and `registry` hold the rules, each building on the one before, and do no I/O. `state` joins them to the journal. `protocol`, `talk` and `activity` parse, answer and log requests. NOTES.md has the rules that must always hold, and the questions that SPEC.md leaves open.
+In src/, `schemas`, `compatibility`, `history`, `subjects` and `registry` hold the rules, each building on the one before, and do no I/O. `state` joins them to the journal, and `journal` says what its entries mean, for the proofs alone. `protocol`, `talk` and `activity` parse, answer and log requests. NOTES.md has the rules that must always hold, and the questions that SPEC.md leaves open.

@@ -69,7 +69,7 @@ pub fn State.submit(edit self, subject: Name, request: Request) -> Answer {
     else => identical(@registry, old @registry)
   }
 
-  // A request that's accepted changes nothing else, in its own subject or in any other.
+  // **Rule 7.** A request that's accepted changes nothing else, in its own subject or in any other.
   claim if result is :accepted(receipt) { @registry.subject(subject).differs_only_by(was, receipt) }
   claim every other: Name {
     other == subject or identical(@registry.subject(other), (old @registry).subject(other))

@@ -17,7 +17,7 @@ pub const options: listener.Options = listener.Options {
 }
 
 pub fn handle_connection(edit connection: listener.Connection) {
-  // Only a whole line is run, just as it was parsed.
+  // **Rule 8.** Only a whole line is run, just as it was parsed.
   claim never uses Shared except [run]
   claim before run(command) {
     last listener.Connection.read_line returned line
