@@ -302,6 +302,17 @@ test "a reply isn't held back while a later change in its pipeline waits for the
   })
 }
 
+test "a reply isn't held back while later fetches wait for another client's changes" {
+  with_server(() => {
+    set_disk_fault(:slow(1s))
+    (_, first) = tasks.all(
+      () => pipeline("bo", List.filled_by(20, n => "MODE subject-{n} none")),
+      () => write_bytes("ann", "REGISTER orders id:int\n{"ID 1\n".repeat(20)}", 5s),
+    )
+    expect first.bytes().starts_with("OK 1 1 added\n")
+  })
+}
+
 type Cut = hang_up | silence | shutdown
 
 test "a line that's cut off before its newline isn't run" {
