@@ -42,6 +42,11 @@ pub fn handle_connection(edit connection: listener.Connection) {
     }
   }
 
+  // No reply is still held back when a later request waits for the disk.
+  claim before wal.wait_synced(_) {
+    after listener.Connection.send(_, _) returned _ { listener.Connection.flush returned _ }
+  }
+
   loop {
     connection.mark_idle()  // A shutdown doesn't wait for a connection that is between requests.
     line = connection.read_line(max_line_size)
