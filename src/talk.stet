@@ -59,8 +59,7 @@ pub fn handle_connection(edit connection: listener.Connection) {
       continue
     }
 
-    // Earlier replies in a pipeline shouldn't be held back while this one waits for the disk.
-    if command is :submit(_, _) { connection.flush() }
+    connection.flush()  // Any command may wait for the disk, even a fetch.
     connection.send("{protocol.format_answer(run(command))}\n")
   }
 }
