@@ -249,6 +249,16 @@ test "each registration, refusal and mode change is logged with its subject and 
   })
 }
 
+test "a registration that's refused as too long is logged with its subject" {
+  with_server(() => {
+    since = checkpoint()
+    request = "REGISTER orders {List.filled_by(20_000, n => "field-{n}:string?").join(" ")}"
+    expect send("ann", request) == "ERR line_too_long"
+    expect activity_in(since.log_lines())
+      == [`warn: line refused reason="line_too_long" line="` + request.first_bytes(200) + `"`]
+  })
+}
+
 // ## Connections
 
 // This only listens, but it opens the connection if there isn't one.
