@@ -259,6 +259,43 @@ test "a registration that's refused as too long is logged with its subject" {
   })
 }
 
+// Something that can go on the end of a line.
+type Flaw = nothing | stray_word | not_ascii | not_text | too_long
+
+fn with_flaw(line: Str, flaw: Flaw) -> List<u8> {
+  match flaw {
+    :nothing => concat([line, "\n"])
+    :stray_word => concat([line, " 1 2\n"])
+    :not_ascii => concat([line, " café\n"])
+    :not_text => concat([line, " caf", [0xe9], "\n"])
+    :too_long => concat([line.pad_end(257 << 10), "\n"])
+  }
+}
+
+test "however a change is written and answered, it's logged once, with its subject" (steps: Steps) {
+  with_server(() => {
+    for at, step in crowded(steps) {
+      if step is :get(_, _) | :latest(_) | :get_mode(_) | :by_id(_) { continue }
+      since = checkpoint()
+      line = step.line()
+      reply = write_bytes("client-{at}", with_flaw(line, sim.one_of(Flaw.all)), 1s)
+      logged = activity_in(since.log_lines())
+      expect logged.size == 1
+      expect logged[0].starts_with(if reply.bytes().starts_with("OK") { "info" } else { "warn" })
+      expect logged[0].contains(line.words().list()[1])
+    }
+  })
+}
+
+test "a line that isn't a command is logged without its words" {
+  with_server(() => {
+    since = checkpoint()
+    _ = write_bytes("stranger", with_flaw("AUTH hunter2", each(Flaw.all)), 1s)
+    expect activity_in(since.log_lines()).size == 1
+    expect not since.log_lines().any(line => line.contains("hunter2"))
+  })
+}
+
 // ## Connections
 
 // This only listens, but it opens the connection if there isn't one.
