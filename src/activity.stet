@@ -32,11 +32,11 @@ table describe(request: Request) -> LogLine {
   :restore(_)  => "restore"
 }
 
-// The start of the line shows its command and subject. A line that isn't a command is left out,
+// The start of the line shows its command and subject. A line that has no command is left out,
 // since it may be another protocol's password.
 pub fn log_bad_line(line: [u8], reason: BadLine) {
   var fields: List<(LogLine, LogLine)> = [("reason", "{protocol.format_bad_line(reason)}")]
-  if reason is not :unknown_command {
+  if protocol.begins_with_command(line) {
     fields.push(("line", "{line.first_items(200).utf8_lossy()}"))
   }
 

@@ -11,6 +11,7 @@ pub const max_line_size = 256 << 10  // This has room for the largest schema.
 pub type Command = submit(subject: Name, request: Request) | find(Query) | get_mode(subject: Name)
 
 pub type BadLine =
+  | line_too_long
   | unknown_command
   | bad_arguments
   | bad_subject
@@ -30,9 +31,13 @@ pub fn parse(line: [u8]) -> Command {
     ["MODE", subject, mode] => :submit(parse_subject(subject), :set_mode(parse_mode(mode)))
     ["DELETE", subject, number] => :submit(parse_subject(subject), :delete(parse_number(number)))
     ["RESTORE", subject, number] => :submit(parse_subject(subject), :restore(parse_number(number)))
-    ["REGISTER" | "GET" | "ID" | "MODE" | "DELETE" | "RESTORE", ..] => fail BadLine.bad_arguments
+    _ if begins_with_command(line) => fail BadLine.bad_arguments
     else => fail BadLine.unknown_command
   }
+}
+
+pub fn begins_with_command(line: [u8]) -> Bool {
+  line.words().first() is some("REGISTER" | "GET" | "ID" | "MODE" | "DELETE" | "RESTORE")
 }
 
 fn parse_subject(word: Str) -> Name { Name.of(word) else fail BadLine.bad_subject }
@@ -75,6 +80,7 @@ fn format_refusal(refusal: Refusal) -> Text {
 
 pub fn format_bad_line(reason: BadLine) -> Text {
   match reason {
+    :line_too_long => "line_too_long"
     :unknown_command => "unknown_command"
     :bad_arguments => "bad_arguments"
     :bad_subject => "bad_subject"

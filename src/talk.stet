@@ -49,7 +49,11 @@ pub fn handle_connection(edit connection: listener.Connection) {
 
   loop {
     connection.mark_idle()  // A shutdown doesn't wait for a connection that is between requests.
-    line = connection.read_line(max_line_size)
+    line = connection.read_line(max_line_size) catch :too_long {
+      activity.log_bad_line(connection.buffered(), :line_too_long)
+      fail listener.EndReason.too_long  // `send_goodbye` tells the client.
+    }
+
     command = protocol.parse(line) catch reason {
       activity.log_bad_line(line, reason)
       connection.send("ERR {protocol.format_bad_line(reason)}\n")
