@@ -42,6 +42,15 @@ pub fn handle_connection(edit connection: listener.Connection) {
     }
   }
 
+  // Each line is parsed and run afresh, even if it's the same as the one before.
+  claim before listener.Connection.send(_, _) {
+    after listener.Connection.read_line(_, _) returned _ { protocol.parse called }
+  }
+
+  claim before listener.Connection.send(_, _) {
+    after protocol.parse(_) returned _ { run called }
+  }
+
   // No reply is still held back when a later request waits for the disk.
   claim before wal.wait_synced(_) {
     after listener.Connection.send(_, _) returned _ { listener.Connection.flush returned _ }
