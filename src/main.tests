@@ -647,7 +647,8 @@ fn take_turns(client: Str, steps: [Step]) -> List<Turn> {
   var turns = List<Turn>()
   for at, next in steps {
     turns.push(concurrency_check.call_or_unknown(next, Timing { gaps: [0s, 0s, 1ms] }, step => {
-      reply = without_conflict(send("{client}-{at}", step.line()))
+      // A simulation may cancel this closure, and a scene gives up if one of its waits is canceled.
+      reply = without_conflict(tasks.uncanceled(1m, () => send("{client}-{at}", step.line())))
       if reply == "" or reply == "ERR unconfirmed" { none } else { reply }
     }))
   }
