@@ -4,7 +4,9 @@ A TCP server that keeps the versions of each subject's schema, and refuses a cha
     stet build
     tmp/main --listen 127.0.0.1:7000 --data data
 
-There's no sign-in and no TLS, so listen only where every client is trusted. Registrations, refusals, mode changes, deletions and restores are logged to standard error. SIGTERM stops the server cleanly. It exits with 2 for a bad option, 3 if another server has the journal, and 4 if the journal is damaged. The journal is never compacted. To back it up, stop the server and copy the data folder.
+There's no sign-in and no TLS, so listen only where every client is trusted. Registrations, refusals, mode changes, deletions and restores are logged to standard error. SIGTERM stops the server cleanly. It exits with 2 for a bad option, 3 if another server has the journal, and 4 if it finds the journal damaged.
+
+The journal is never compacted. To back it up, stop the server and copy the data folder. A copy that's made while it runs, or after a crash, can lose its end without that counting as damage, and a missing folder starts an empty registry. Either way, the IDs that were lost go to other schemas.
 
 ## The protocol
 A request is one line of words, and its reply is one line. Requests may be pipelined. Connect with a tool such as `nc 127.0.0.1 7000`, and send the lines on the left:
@@ -52,7 +54,7 @@ The rules:
 - If every pair of live versions satisfies its subject's mode, and no subject has a schema twice, then that's still so after any request, and after a replay of that registry's journal. It's so for an empty registry.
 - No two versions have the same ID. No change, live or replayed, removes a version or alters its ID, number or schema.
 
-A request, once it has been parsed:
+A request, once it has been parsed, and unless its reply is `unconfirmed`:
 - A change is accepted unless the reason that's given is true. If it's `incompatible`, the two versions that are named really would break the mode, in that field. If it's `not_saved`, the journal refused it, or it needed a new version or subject when memory was full.
 - A change that's accepted has been carried out, and its answer says truly whether a version was added, deleted, restored or unchanged. It has changed no other version, mode or subject. One that's refused or not saved has changed nothing.
 - Registering a schema that the subject already has never gives a new ID or number. Asking for what's already so, as by registering a live schema again, is accepted and changes nothing.
@@ -64,7 +66,7 @@ The journal:
 - An answer about the registry is given only after a wait for the journal's sync has succeeded, and that wait is for all that had been journaled when the answer was worked out.
 
 A connection:
-- Only a line that has ended in a newline is run, and only once. Its reply is made from the registry's answer to that very command, or is `unconfirmed` if the wait for the sync failed. Each line's reply is handed to the connection before the next line is read.
+- Only a line that has ended in a newline is run, and only once. Its reply is made from the registry's answer to that very command, or is `unconfirmed` if the wait for the sync failed. Each line's reply is handed to the connection before the next line is read, and sent before a later request waits for the disk.
 
 No index, sum or contract in this program's own code can fail. The proofs take Stet's libraries on trust, including the journal's files and the sockets.
 
