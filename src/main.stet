@@ -1,3 +1,4 @@
+// registry --init [--data DIR]
 // registry --listen HOST:PORT [--data DIR]
 //
 // A schema registry with its own line protocol. README.md lists the commands.
@@ -9,6 +10,7 @@ import system
 import tasks
 import server/listener
 import server/wal
+import ./data_folder
 import ./registry
 import ./state { Shared, State }
 import ./talk
@@ -20,8 +22,9 @@ claim never uses registry.Registry.apply except [State.submit, State.replay]
 claim never uses wal.write except [State.submit]
 
 data Options is cli.Cli {
-  listen: net.Address,  // where clients connect
-  data: cli.File?,      // the folder that holds the journal (data by default)
+  init: Bool,            // create an empty registry, and exit
+  listen: net.Address?,  // where clients connect
+  data: cli.File?,       // the folder that holds the journal (data by default)
 }
 
 fn serve(address: net.Address) -> Bool {
@@ -35,13 +38,7 @@ fn serve(address: net.Address) -> Bool {
   )
 }
 
-// The exit code is 2 for a bad option, 3 if the journal is in use, 4 if it's damaged, and 1 for any
-// other failure.
-fn main() {
-  system.private_file_modes()  // so that this machine's other users can't read the journal
-  options = cli.read<Options>("registry")
-  folder: Path = options.data?.path() else "data"
-
+fn run_server(address: net.Address, folder: Path) {
   var replayed = State.new()
   var journal = wal.open(folder, "journal", record => {
     // Every record is replayed, and the journal is told if one is refused.
@@ -56,8 +53,25 @@ fn main() {
   with wal.Wal = edit journal {
     with Shared = take replayed {
       has_listened =
-        tasks.cancel_when(() => serve(options.listen), () => wal.run_writer(_ => false, _ => false))
+        tasks.cancel_when(() => serve(address), () => wal.run_writer(_ => false, _ => false))
       if not has_listened { tasks.quit(1) }
     }
+  }
+}
+
+// The exit code is 2 for a bad option, 3 if the journal is in use, 4 if it's damaged, 5 if `--init`
+// refuses the folder, and 1 for any other failure.
+fn main() {
+  system.private_file_modes()  // so that this machine's other users can't read the journal
+  options = cli.read<Options>("registry")
+  folder: Path = options.data?.path() else "data"
+
+  match (options.init, options.listen) {
+    (true, none) => {
+      data_folder.create_registry(folder)
+      Console.line("created an empty registry in {folder}")
+    }
+    (false, some(address)) => run_server(address, folder)
+    else => fail cli.invalid("registry", "give either --init or --listen, and not both")
   }
 }

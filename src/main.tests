@@ -3,8 +3,8 @@ import concurrency_check { Call, Timing }
 import sim
 import tasks
 import server/scenarios {
-  checkpoint, close, kill, power_loss, send_sigterm, set_disk_fault, start, wait, write_bytes,
-  write_bytes_until,
+  CommandResult, main_host, read_file, run_command, checkpoint, close, kill, power_loss,
+  send_sigterm, set_disk_fault, start, wait, write_bytes, write_bytes_until,
 }
 import ./model { Model, Shape, Step, Topic, without_conflict }
 
@@ -433,13 +433,16 @@ test "a client has 30 seconds to send a line, even if it keeps sending" {
 
 type Ending = shutdown | kill | power_loss
 
-fn restart_after(ending: Ending) {
+fn stop_by(ending: Ending) {
   match ending {
     :shutdown => send_sigterm()
     :kill => kill()
     :power_loss => power_loss()
   }
+}
 
+fn restart_after(ending: Ending) {
+  stop_by(ending)
   start([])
 }
 
@@ -558,6 +561,87 @@ test "a shutdown waits for a change that has begun" {
       },
     )
     expect reply == "OK 2 2 added"
+  })
+}
+
+// ## Creating a registry
+
+const listen = "--listen 127.0.0.1:8090"
+
+// The machine has these files, and nothing runs until the scenario starts it.
+fn with_files(files: [(Str, [u8])], scenario: fn()) {
+  settings: List<Str> = ["--listen", "127.0.0.1:8090", "--data", "reg"]
+  scenarios.run(main, autostart: false, settings: settings, files: files, scenario)
+}
+
+fn init() -> CommandResult { run_command("--init --data reg") }
+
+fn all_files() -> Map<Text, List<u8>> { main_host().edit_disk(disk => copy disk.files) }
+
+fn has_folder(path: Str) -> Bool { main_host().edit_disk(disk => disk.is_folder(path)) }
+
+// Runs a command that has to exit with `code` and change no file. Returns its standard error.
+fn refusal(command: Str, code: Int) -> Text {
+  files = all_files()
+  ran = run_command(command)
+  expect (ran.exit_code, ran.stdout[..]) == (code, "")
+  expect all_files() == files
+  expect not ran.stderr.is_empty()
+  ran.stderr
+}
+
+test "--init creates an empty registry and its folder, which outlast a power failure" {
+  with_files([], () => {
+    folder = each("reg", "var/lib/reg")
+    ran = run_command("--init --data {folder}")
+    expect (ran.exit_code, ran.stdout) == (0, "created an empty registry in {folder}\n")
+
+    power_loss()
+    _ = refusal("--init --data {folder}", 5)
+    start(["--listen", "127.0.0.1:8090", "--data", folder])
+    converse("ann", [("ID 1", "ERR missing"), ("REGISTER orders id:long", "OK 1 1 added")])
+  })
+}
+
+test "--init leaves the folder's other files alone" {
+  with_files([("reg/notes.txt", "keep me")], () => {
+    expect init().exit_code == 0
+    expect read_file("reg/notes.txt") == "keep me"
+    expect refusal("--init --data reg", 5).contains("already has a journal")
+  })
+}
+
+test "it takes just one of --init and --listen" {
+  with_files([], () => {
+    _ = refusal(each("--init {listen} --data reg", "--init {listen}", "--data reg", ""), 2)
+    expect not has_folder("reg")
+  })
+}
+
+test "--init refuses a journal that's in use, or that a server has left" {
+  with_files([], () => {
+    expect init().exit_code == 0
+    start([])
+    expect send("ann", "REGISTER orders id:long") == "OK 1 1 added"
+    _ = refusal("--init --data reg", 5)
+    expect send("ann", "ID 1") == "OK 1 1 live orders id:long"
+
+    stop_by(each(Ending.all))
+    _ = refusal("--init --data reg", 5)
+    start([])
+    expect send("bo", "ID 1") == "OK 1 1 live orders id:long"
+  })
+}
+
+test "--init exits with 1 if it can't write the folder, and works once it can" {
+  with_files([("file", "not a folder")], () => {
+    _ = refusal(each("--init --data file", "--init --data file/reg"), 1)
+    set_disk_fault(each(:full, :error))
+    ran = init()
+    expect (ran.exit_code, ran.stdout[..]) == (1, "")
+
+    set_disk_fault(:ok)
+    expect init().exit_code == 0
   })
 }
 

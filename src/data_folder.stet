@@ -1,0 +1,80 @@
+// Tells whether the data folder holds a registry, and creates one. `wal` can't be asked: opening a
+// log begins a new one if there's none, and `wal.read` doesn't tell that case from an empty log.
+import error
+import io
+import server/config
+import server/wal
+
+const journal_name = "journal"
+
+type Contents =
+  | no_registry  // Opening the journal would begin a new one.
+  | journal      // It may be damaged or in use, which opening it will find.
+  | locked       // There's no journal to read, but another process has its files open.
+
+// `wal` begins a journal by writing this to journal.0. A test checks that the two agree.
+const first_line = "\n2184213496 1 \n"
+const max_blank_size = 16
+
+// Returns whether a file has no more than an interrupted write of the first line leaves, which is
+// some of its bytes, and zeros.
+fn is_blank(file: [u8]) -> Bool {
+  if file.size > max_blank_size { return false }
+  for at, byte in file {
+    if byte != 0 and first_line.get(at) != byte { return false }
+  }
+
+  true
+}
+
+// Returns whether a journal was begun, given how its two files start.
+fn is_begun(first: [u8], second: [u8]) -> Bool {
+  first.starts_with(first_line) or not is_blank(first) or not is_blank(second)
+}
+
+data Glimpse { start: List<u8> = [], is_locked: Bool = false }
+
+// Reads enough of a file to tell whether it's blank. A missing file counts as an empty one.
+fn glimpse(path: Path) -> Glimpse {
+  file = io.open(path) catch io.Error { reason: :missing, .. } { return Glimpse {} }
+  if file.stat().kind is not :file { fail io.error(path, :not_file) }  // Reading a pipe could hang.
+
+  var start = List.filled(max_blank_size + 1, u8(0))
+  size = file.read_at(0, edit start)
+  start.truncate(size)
+  match Disk.is_locked(file.into_handle(), 0, 1) {
+    :locked => Glimpse { start, is_locked: true }
+    :unlocked => Glimpse { start }
+    :failed(reason) => fail io.error(path, reason)
+  }
+}
+
+fn inspect(folder: Path) -> Contents {
+  first = glimpse("{folder}/{journal_name}.0")
+  second = glimpse("{folder}/{journal_name}.1")
+  if is_begun(first.start, second.start) { return :journal }
+  if first.is_locked or second.is_locked { :locked } else { :no_registry }
+}
+
+// Creates an empty registry, and returns once it's on disk.
+pub fn create_registry(folder: Path) {
+  io.make_folders(folder)
+
+  // This keeps another `--init` from creating a registry between the look and the write.
+  _lock = io.lock("{folder}/", 0s) catch io.Error { reason: :busy, .. } { fail in_use(folder) }
+  match inspect(folder) {
+    :no_registry => {}
+    :journal => fail config.exit_error(5, "{folder} already has a journal, so nothing was changed")
+    :locked => fail in_use(folder)
+  }
+
+  // A new journal has no records. If one has appeared after all, refusing it leaves it as it is.
+  _ = wal.open_blocking(folder, journal_name, _ => false) catch e {
+    if e.cause is not :busy | :damaged | :setting { fail e }
+    fail config.exit_error(5, "can't create a registry in {folder}: {e.detail()}")
+  }
+}
+
+fn in_use(folder: Path) -> error.Error {
+  config.exit_error(5, "another process is using {folder}, so nothing was changed")
+}
