@@ -1,5 +1,5 @@
-// Tells whether the data folder holds a registry, and creates one. `wal` can't be asked: opening a
-// log begins a new one if there's none, and `wal.read` doesn't tell that case from an empty log.
+// Opens the registry in a data folder, or creates one. Each looks at the files first, since `wal`
+// begins a new log wherever it finds none, and `wal.read` doesn't tell that case from an empty log.
 import error
 import io
 import server/config
@@ -56,16 +56,28 @@ fn inspect(folder: Path) -> Contents {
   if first.is_locked or second.is_locked { :locked } else { :no_registry }
 }
 
+// Opens the registry's journal and replays it, as `wal.open` does, but never begins a new one.
+pub fn open_journal(folder: Path, replay: fn([u8]) -> Bool) -> wal.Writer {
+  match inspect(folder) {
+    :journal => wal.open_existing(folder, journal_name, replay)
+    :locked => fail in_use(3, folder)
+    :no_registry => fail config.exit_error(
+      5,
+      "there's no registry in {folder}. Check the path, or run --init if you really want a new one",
+    )
+  }
+}
+
 // Creates an empty registry, and returns once it's on disk.
 pub fn create_registry(folder: Path) {
   io.make_folders(folder)
 
   // This keeps another `--init` from creating a registry between the look and the write.
-  _lock = io.lock("{folder}/", 0s) catch io.Error { reason: :busy, .. } { fail in_use(folder) }
+  _lock = io.lock("{folder}/", 0s) catch io.Error { reason: :busy, .. } { fail in_use(5, folder) }
   match inspect(folder) {
     :no_registry => {}
     :journal => fail config.exit_error(5, "{folder} already has a journal, so nothing was changed")
-    :locked => fail in_use(folder)
+    :locked => fail in_use(5, folder)
   }
 
   // A new journal has no records. If one has appeared after all, refusing it leaves it as it is.
@@ -75,6 +87,6 @@ pub fn create_registry(folder: Path) {
   }
 }
 
-fn in_use(folder: Path) -> error.Error {
-  config.exit_error(5, "another process is using {folder}, so nothing was changed")
+fn in_use(exit_code: u8, folder: Path) -> error.Error {
+  config.exit_error(exit_code, "another process is using {folder}, so nothing was changed")
 }

@@ -40,7 +40,7 @@ fn serve(address: net.Address) -> Bool {
 
 fn run_server(address: net.Address, folder: Path) {
   var replayed = State.new()
-  var journal = wal.open(folder, "journal", record => {
+  var journal = data_folder.open_journal(folder, record => {
     // Every record is replayed, and the journal is told if one is refused.
     claim last State.replay(_, given) returned is_next and given == record and result == is_next
     claim State.replay.calls.size <= 1
@@ -59,8 +59,8 @@ fn run_server(address: net.Address, folder: Path) {
   }
 }
 
-// The exit code is 2 for a bad option, 3 if the journal is in use, 4 if it's damaged, 5 if `--init`
-// refuses the folder, and 1 for any other failure.
+// The exit code is 2 for a bad option, 3 if the journal is in use, 4 if it's damaged, 5 if a start
+// finds no registry or `--init` refuses the folder, and 1 for any other failure.
 fn main() {
   system.private_file_modes()  // so that this machine's other users can't read the journal
   options = cli.read<Options>("registry")

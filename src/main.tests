@@ -3,15 +3,28 @@ import concurrency_check { Call, Timing }
 import sim
 import tasks
 import server/scenarios {
-  CommandResult, main_host, read_file, run_command, checkpoint, close, kill, power_loss,
-  send_sigterm, set_disk_fault, start, wait, write_bytes, write_bytes_until,
+  CommandResult, read_file_bytes, write_file, remove_file, main_host, read_file, run_command,
+  checkpoint, close, kill, power_loss, send_sigterm, set_disk_fault, start, wait, write_bytes,
+  write_bytes_until,
 }
 import ./model { Model, Shape, Step, Topic, without_conflict }
 
 with scenarios
 
+// The machine has these files, and nothing runs until the scenario starts it.
+fn with_files(files: [(Str, [u8])], scenario: fn()) {
+  settings: List<Str> = ["--listen", "127.0.0.1:8090", "--data", "reg"]
+  scenarios.run(main, autostart: false, settings: settings, files: files, scenario)
+}
+
+fn init() -> CommandResult { run_command("--init --data reg") }
+
 fn with_server(scenario: fn()) {
-  scenarios.run(main, settings: ["--listen", "127.0.0.1:8090"], scenario)
+  with_files([], () => {
+    expect init().exit_code == 0
+    start([])
+    scenario()
+  })
 }
 
 // Sends a request on the named connection, which stays open. Returns the reply, which is empty if
@@ -568,14 +581,6 @@ test "a shutdown waits for a change that has begun" {
 
 const listen = "--listen 127.0.0.1:8090"
 
-// The machine has these files, and nothing runs until the scenario starts it.
-fn with_files(files: [(Str, [u8])], scenario: fn()) {
-  settings: List<Str> = ["--listen", "127.0.0.1:8090", "--data", "reg"]
-  scenarios.run(main, autostart: false, settings: settings, files: files, scenario)
-}
-
-fn init() -> CommandResult { run_command("--init --data reg") }
-
 fn all_files() -> Map<Text, List<u8>> { main_host().edit_disk(disk => copy disk.files) }
 
 fn has_folder(path: Str) -> Bool { main_host().edit_disk(disk => disk.is_folder(path)) }
@@ -619,9 +624,7 @@ test "it takes just one of --init and --listen" {
 }
 
 test "--init refuses a journal that's in use, or that a server has left" {
-  with_files([], () => {
-    expect init().exit_code == 0
-    start([])
+  with_server(() => {
     expect send("ann", "REGISTER orders id:long") == "OK 1 1 added"
     _ = refusal("--init --data reg", 5)
     expect send("ann", "ID 1") == "OK 1 1 live orders id:long"
@@ -642,6 +645,96 @@ test "--init exits with 1 if it can't write the folder, and works once it can" {
 
     set_disk_fault(:ok)
     expect init().exit_code == 0
+  })
+}
+
+fn expect_no_registry(folder: Str) {
+  message = refusal("{listen} --data {folder}", 5)
+  expect message.contains("in {folder}. Check the path") and message.contains("--init")
+}
+
+test "a start on a folder that's missing, or has no journal, creates nothing" {
+  with_files([("other/notes.txt", "keep me")], () => {
+    expect_no_registry(each("reg", "reg/below", "other"))
+    expect not has_folder("reg")
+  })
+}
+
+test "a registry with no changes yet starts again, and a mistyped folder doesn't" {
+  with_server(() => {
+    ending = each(Ending.all)
+    expect send("ann", "ID 1") == "ERR missing"
+    restart_after(ending)
+    expect send("bo", "REGISTER orders id:long") == "OK 1 1 added"
+
+    stop_by(ending)
+    expect_no_registry("regx")
+    expect not has_folder("regx")
+    start([])
+    converse("cy", [
+      ("REGISTER users name:string", "OK 2 1 added"),
+      ("DELETE orders 1", "OK 1 1 deleted"),
+      ("REGISTER orders id:string", "OK 3 2 added"),
+      ("REGISTER orders id:long", "ERR incompatible 1 2 id"),
+      ("ID 1", "OK 1 1 deleted orders id:long"),
+    ])
+  })
+}
+
+fn cut_journal(size: Int) {
+  for path in ["reg/journal.0", "reg/journal.1"] {
+    file = read_file_bytes(path) else panic("the journal has two files")
+    write_file(path, file[..size])
+  }
+}
+
+test "a journal that has been emptied only starts after --init" {
+  with_server(() => {
+    expect send("ann", "REGISTER orders id:long") == "OK 1 1 added"
+    stop_by(each(Ending.all))
+    cut_journal(each(0, 1))
+    expect_no_registry("reg")
+
+    expect init().exit_code == 0
+    start([])
+    expect send("bo", "ID 1") == "ERR missing"
+  })
+}
+
+test "a journal that's emptied under a running server is still in use" {
+  with_server(() => {
+    cut_journal(0)
+    _ = refusal("--listen 127.0.0.1:8091 --data reg", 3)
+    _ = refusal("--init --data reg", 5)
+    kill()
+  })
+}
+
+test "neither a start nor --init touches a damaged journal" {
+  with_server(() => {
+    expect send("ann", "REGISTER orders id:long") == "OK 1 1 added"
+    send_sigterm()
+    var file = read_file_bytes("reg/journal.0") else panic("there's no journal")
+    match each(0..3) {
+      0 => file[file.find_bytes("orders") else panic("there's no record")] ^= 1
+      1 => file[1] ^= 1
+      else => file.clear()  // Only the spare file shows that there was a journal.
+    }
+
+    write_file("reg/journal.0", file)
+    _ = refusal("{listen} --data reg", 4)
+    _ = refusal("--init --data reg", 5)
+  })
+}
+
+test "a journal that has lost its spare file is still a registry" {
+  with_server(() => {
+    expect send("ann", "REGISTER orders id:long") == "OK 1 1 added"
+    stop_by(each(Ending.all))
+    remove_file("reg/journal.1")
+    _ = refusal("--init --data reg", 5)
+    start([])
+    expect send("bo", "ID 1") == "OK 1 1 live orders id:long"
   })
 }
 

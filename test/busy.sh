@@ -3,6 +3,7 @@
 # others have to go on working. The test runner sets PROGRAM and PORT.
 set -e
 trap '' PIPE
+"$PROGRAM" --init &> log
 
 # With this much memory, there's room for no more than 256 of the longest lines.
 STET_MEMORY=64M "$PROGRAM" --listen "127.0.0.1:$PORT" > ready 2> log &

@@ -23,6 +23,7 @@ fn expect_prompt_reply(socket: net.Conn, request: Str, expected: Str) {
 }
 
 fn main() {
+  server.init()
   first = server.start()
   writer = server.connect()
   server.expect_reply(writer, "MODE {subject} none", "OK none")

@@ -2,6 +2,7 @@
 # Fills a server that has little memory. It has to refuse more versions and subjects, and go on
 # with everything else. The test runner sets PROGRAM and PORT.
 set -e
+"$PROGRAM" --init &> log
 STET_MEMORY=64M "$PROGRAM" --listen "127.0.0.1:$PORT" > ready 2> log &
 pid=$!
 trap 'kill "$pid" 2> /dev/null || true' EXIT

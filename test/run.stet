@@ -69,6 +69,7 @@ fn expect_exit_code(code: Int, why: Str) {
 }
 
 fn main() {
+  server.init()
   first = server.start()
   confirmed = register_until_enough()
   _ = exec.stop(first, :kill, 10s)

@@ -3,6 +3,7 @@
 # The test runner sets PROGRAM and PORT.
 set -e
 umask 022
+"$PROGRAM" --init --data kept &> log
 "$PROGRAM" --listen "127.0.0.1:$PORT" --data kept > ready 2> log &
 pid=$!
 trap 'kill "$pid" 2> /dev/null || true' EXIT
@@ -32,5 +33,20 @@ expect_exit_code() {
 expect_exit_code 2
 expect_exit_code 2 --listen nowhere
 expect_exit_code 2 --listen "127.0.0.1:$PORT" --unknown
-expect_exit_code 1 --listen "127.0.0.1:$PORT"  # The port is in use.
+expect_exit_code 2 --listen "127.0.0.1:$PORT" --init
+expect_exit_code 5 --listen "127.0.0.1:$PORT"
+expect_exit_code 5 --init --data kept
+[ ! -e data ] || fail "a command that was refused made the data folder"
+
+expect_exit_code 0 --init
 [ -s data/journal.0 ] || fail "the journal isn't in data by default"
+expect_exit_code 1 --listen "127.0.0.1:$PORT"  # The port is in use.
+
+mkdir piped
+mkfifo piped/journal.0
+expect_exit_code 1 --listen "127.0.0.1:$PORT" --data piped
+expect_exit_code 1 --init --data piped
+
+truncate -s 0 kept/journal.0 kept/journal.1  # The first server still has them open.
+expect_exit_code 3 --listen "127.0.0.1:$PORT" --data kept
+expect_exit_code 5 --init --data kept

@@ -7,9 +7,19 @@ import server/listener
 
 fn port() -> net.Port { settings.port("PORT") else panic("PORT isn't set") }
 
-pub fn command() -> exec.Command {
+fn with_arguments(arguments: [Text]) -> exec.Command {
   program = Env.get("PROGRAM") else panic("PROGRAM isn't set")
-  exec.any_program(program, ["--listen", "127.0.0.1:{port()}", "--data", "data"])
+  exec.any_program(program, arguments)
+}
+
+pub fn command() -> exec.Command {
+  with_arguments(["--listen", "127.0.0.1:{port()}", "--data", "data"])
+}
+
+pub fn init() {
+  :started(child) =
+    exec.start(with_arguments(["--init"]), exec.Start {}) else panic("--init didn't start")
+  if exec.wait_for_end(child) is not :exited(0) { panic("--init failed") }
 }
 
 // Returns once the server has replayed its journal and is listening.
