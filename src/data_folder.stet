@@ -80,6 +80,10 @@ pub fn create_registry(folder: Path) {
     :locked => fail in_use(5, folder)
   }
 
+  // A lost journal's note of its length would make the new one look cut short. `wal` removes that
+  // note too, but not if reading it fails.
+  io.remove("{folder}/{journal_name}.end") catch io.Error { reason: :missing, .. } {}
+
   // A new journal has no records. If one has appeared after all, refusing it leaves it as it is.
   _ = wal.open_blocking(folder, journal_name, _ => false) catch e {
     if e.cause is not :busy | :damaged | :setting { fail e }

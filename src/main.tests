@@ -3,9 +3,9 @@ import concurrency_check { Call, Timing }
 import sim
 import tasks
 import server/scenarios {
-  CommandResult, read_file_bytes, write_file, remove_file, main_host, read_file, run_command,
-  checkpoint, close, kill, power_loss, send_sigterm, set_disk_fault, start, wait, write_bytes,
-  write_bytes_until,
+  CommandResult, check_concurrent, start_command, read_file_bytes, write_file, remove_file,
+  main_host, read_file, run_command, checkpoint, close, kill, power_loss, send_sigterm,
+  set_disk_fault, start, wait, write_bytes, write_bytes_until,
 }
 import ./model { Model, Shape, Step, Topic, without_conflict }
 
@@ -735,6 +735,73 @@ test "a journal that has lost its spare file is still a registry" {
     _ = refusal("--init --data reg", 5)
     start([])
     expect send("bo", "ID 1") == "OK 1 1 live orders id:long"
+  })
+}
+
+test "of two --inits at once, just one creates the registry" {
+  with_files([], () => {
+    check_concurrent("--init --data reg", "--init --data reg", busy: ["another process"])
+  })
+}
+
+test "a start that races --init serves the new registry, or is refused" {
+  with_files([], () => {
+    set_disk_fault(:slow(100ms))
+    (created, server) = tasks.all(init, () => {
+      wait(50ms + 100ms * each(0..12))
+      start_command("{listen} --data reg")
+    })
+
+    expect created.exit_code == 0
+    if server.wait_for_exit(10s) is some(code) {
+      expect code is 3 | 5
+      set_disk_fault(:ok)  // `start` doesn't wait out a slow disk.
+      start([])
+    }
+
+    expect send("ann", "REGISTER orders id:long") == "OK 1 1 added"
+  })
+}
+
+// This runs many times, with a crash, a power loss, a full disk or a failed sync at each of
+// --init's writes and syncs in turn.
+test "whatever cuts --init off, running it again or starting the server works" {
+  emptied: List<(Str, [u8])> = [
+    ("reg/journal.0", ""),
+    ("reg/journal.1", ""),
+    ("reg/journal.end", old_end),
+  ]
+  with_files(emptied[..each(0, 3)], () => {
+    var code = simulate(init).exit_code
+    if code != 0 and each(false, true) {
+      code = init().exit_code
+      expect code is 0 | 5
+    }
+
+    // Only 0 says that the registry is on disk. The simulation may cut the power after a 5.
+    if code == 0 { power_loss() }
+    since = checkpoint()
+    start([])
+    if code != 0 and since.exit_codes() == [5] {
+      expect init().exit_code == 0
+      start([])
+    }
+
+    expect send("ann", "REGISTER orders id:long") == "OK 1 1 added"
+    restart_after(:power_loss)
+    expect send("bo", "ID 1") == "OK 1 1 live orders id:long"
+  })
+}
+
+test "whatever cuts a start off, the registry is still there" {
+  with_server(() => {
+    has_change = each(false, true)
+    if has_change { expect send("ann", "MODE orders full") == "OK full" }
+    kill()
+    simulate(() => start([]))
+
+    restart_after(:power_loss)
+    expect send("bo", "MODE orders") == if has_change { "OK full" } else { "OK backward" }
   })
 }
 
