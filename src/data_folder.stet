@@ -7,6 +7,8 @@ import server/wal
 
 const journal_name = "journal"
 
+fn journal_file(folder: Path, suffix: Str) -> Path { "{folder}/{journal_name}.{suffix}" }
+
 type Contents =
   | no_registry  // Opening the journal would begin a new one.
   | journal      // It may be damaged or in use, which opening it will find.
@@ -19,6 +21,9 @@ const max_blank_size = 16
 // Returns whether a file has no more than an interrupted write of the first line leaves, which is
 // some of its bytes, and zeros.
 fn is_blank(file: [u8]) -> Bool {
+  claim if file.is_empty() { result }
+  claim if result { file.size <= max_blank_size }
+
   if file.size > max_blank_size { return false }
   for at, byte in file {
     if byte != 0 and first_line.get(at) != byte { return false }
@@ -29,6 +34,12 @@ fn is_blank(file: [u8]) -> Bool {
 
 // Returns whether a journal was begun, given how its two files start.
 fn is_begun(first: [u8], second: [u8]) -> Bool {
+  // **Rule 9.** Files that have been emptied are never taken for a journal.
+  claim if first.is_empty() and second.is_empty() { not result }
+
+  // **Rule 10.** A file with room for a record is always taken for one. A record's line is longer.
+  claim if first.size > 16 or second.size > 16 { result }
+
   first.starts_with(first_line) or not is_blank(first) or not is_blank(second)
 }
 
@@ -50,14 +61,34 @@ fn glimpse(path: Path) -> Glimpse {
 }
 
 fn inspect(folder: Path) -> Contents {
-  first = glimpse("{folder}/{journal_name}.0")
-  second = glimpse("{folder}/{journal_name}.1")
+  claim never uses files except [files.read]
+
+  // The answer comes from the two files, and a folder that's in use never counts as vacant.
+  claim if succeeds {
+    any glimpse(a) returned first {
+      any glimpse(b) returned second {
+        a == journal_file(folder, "0")
+          and b == journal_file(folder, "1")
+          and (result is :journal) == is_begun(first.start, second.start)
+          and if result is :no_registry { not first.is_locked and not second.is_locked }
+      }
+    }
+  }
+
+  first = glimpse(journal_file(folder, "0"))
+  second = glimpse(journal_file(folder, "1"))
   if is_begun(first.start, second.start) { return :journal }
   if first.is_locked or second.is_locked { :locked } else { :no_registry }
 }
 
 // Opens the registry's journal and replays it, as `wal.open` does, but never begins a new one.
 pub fn open_journal(folder: Path, replay: fn([u8]) -> Bool) -> wal.Writer {
+  // **Rule 9.** Nothing is created or changed, unless a journal has just been found there.
+  claim never uses files except [files.read, wal.open_existing]
+  claim before wal.open_existing(opened, _, _) {
+    last inspect(seen) returned :journal and seen == opened
+  }
+
   match inspect(folder) {
     :journal => wal.open_existing(folder, journal_name, replay)
     :locked => fail in_use(3, folder)
@@ -70,6 +101,20 @@ pub fn open_journal(folder: Path, replay: fn([u8]) -> Bool) -> wal.Writer {
 
 // Creates an empty registry, and returns once it's on disk.
 pub fn create_registry(folder: Path) {
+  // **Rule 10.** No file is written or removed, unless the folder has been locked, and then found
+  // to hold no registry.
+  claim never uses files except [files.read, io.make_folders, io.lock, io.remove, wal.open_blocking]
+  claim before inspect(_) { io.lock returned _ }
+  claim before io.remove(removed, _) {
+    inspect(folder) returned :no_registry and removed == journal_file(folder, "end")
+  }
+
+  claim before wal.open_blocking(opened, _, _) {
+    inspect(folder) returned :no_registry and opened == folder
+  }
+
+  claim if succeeds { wal.open_blocking returned _ }
+
   io.make_folders(folder)
 
   // This keeps another `--init` from creating a registry between the look and the write.
@@ -82,7 +127,7 @@ pub fn create_registry(folder: Path) {
 
   // A lost journal's note of its length would make the new one look cut short. `wal` removes that
   // note too, but not if reading it fails.
-  io.remove("{folder}/{journal_name}.end") catch io.Error { reason: :missing, .. } {}
+  io.remove(journal_file(folder, "end")) catch io.Error { reason: :missing, .. } {}
 
   // A new journal has no records. If one has appeared after all, refusing it leaves it as it is.
   _ = wal.open_blocking(folder, journal_name, _ => false) catch e {

@@ -21,6 +21,11 @@ claim never uses State.apply except [State.submit, State.replay]
 claim never uses registry.Registry.apply except [State.submit, State.replay]
 claim never uses wal.write except [State.submit]
 
+// **Rule 9.** There's no other way to open or begin a journal.
+claim never uses wal.open except [data_folder.open_journal, data_folder.create_registry]
+claim never uses wal.open_existing except [data_folder.open_journal]
+claim never uses wal.open_blocking except [data_folder.create_registry]
+
 data Options is cli.Cli {
   init: Bool,            // create an empty registry, and exit
   listen: net.Address?,  // where clients connect
@@ -39,6 +44,8 @@ fn serve(address: net.Address) -> Bool {
 }
 
 fn run_server(address: net.Address, folder: Path) {
+  claim data_folder.create_registry never called
+
   var replayed = State.new()
   var journal = data_folder.open_journal(folder, record => {
     // Every record is replayed, and the journal is told if one is refused.
@@ -62,6 +69,13 @@ fn run_server(address: net.Address, folder: Path) {
 // The exit code is 2 for a bad option, 3 if the journal is in use, 4 if it's damaged, 5 if a start
 // finds no registry or `--init` refuses the folder, and 1 for any other failure.
 fn main() {
+  // **Rule 9.** Only `--init` creates a registry, and it never serves one.
+  claim before data_folder.create_registry(_) {
+    last cli.read<Options> returned given and given.init and given.listen is none
+  }
+
+  claim before run_server(_, _) { last cli.read<Options> returned given and not given.init }
+
   system.private_file_modes()  // so that this machine's other users can't read the journal
   options = cli.read<Options>("registry")
   folder: Path = options.data?.path() else "data"
