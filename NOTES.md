@@ -19,6 +19,10 @@ None.
 - A data folder holds no registry if it's missing, or if each of its two journal files is absent, empty, or no more than an interrupted `--init` leaves. A start on it exits with 5, and creates and changes nothing.
 - `--init` creates an empty registry in such a folder, leaves its other files alone, and reports success only once that's on disk. On any other folder it exits with 5 and changes nothing, even if the journal is in use, is damaged or has no changes yet.
 - If `--init` is cut off by a kill or a power failure, either running it again or starting the server works.
+- A journal that's emptied under a running server is still in use: a start exits with 3, and `--init` with 5. An `--init` that meets another at work exits with 5.
+- If a journal file can't be read, as when it's a pipe or a link out of the folder, both a start and `--init` exit with 1.
+- `--init` removes the `journal.end` that a lost journal left. Empty journal files that it finds keep their permissions.
+- A folder with no journal, but with the marks of an unfinished Stet backup or restore (such as `journal~.0`), gets 5 from both a start and `--init`, which says what it found.
 - Exactly one of `--init` and `--listen` has to be given, so `--init` can't be left in a service's start line.
 - A mode covers every pair of a subject's live versions, and not only neighbors, since a field that's dropped and comes back with another type passes every check between neighbors.
 - Deleted versions aren't history, so they block neither a registration nor a tighter mode. Newer readers may be unable to read the records that were written with them.

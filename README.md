@@ -2,11 +2,24 @@
 A TCP server that keeps the versions of each subject's schema, and refuses a change that would break the subject's compatibility mode. Each change is journaled before it's confirmed, and a restart replays the journal and ends up with the same IDs.
 
     stet build
+    tmp/main --init --data data                     # once, to create the registry
     tmp/main --listen 127.0.0.1:7000 --data data
 
-There's no sign-in and no TLS, so listen only where every client is trusted. Registrations, refusals, mode changes, deletions and restores are logged to standard error. SIGTERM stops the server cleanly. It exits with 2 for a bad option, 3 if another server has the journal, and 4 if it finds the journal damaged.
+Only `--init` creates a registry. It makes the folder if need be, prints a line once the empty journal is on disk, and exits. It refuses a folder that already has a journal, even a damaged one, and can't be given with `--listen`. If it's cut off, run it again, and if that finds a journal, start the server. A start on a folder that's missing, or whose journal files are absent or empty, is refused and changes nothing, so a mistyped path or an unmounted volume can't give out old IDs again. Folders from earlier builds need no `--init`.
 
-The journal is never compacted. To back it up, stop the server and copy the data folder. A copy that's made while it runs, or after a crash, can lose its end without that counting as damage, and a missing folder starts an empty registry. Either way, the IDs that were lost go to other schemas.
+There's no sign-in and no TLS, so listen only where every client is trusted. Registrations, refusals, mode changes, deletions and restores are logged to standard error. SIGTERM stops the server cleanly.
+
+| Exit code | A start | `--init` |
+|-|-|-|
+| 2 | A bad option, or both or neither of `--init` and `--listen` | The same |
+| 3 | Another process has the journal | |
+| 4 | The journal is damaged | |
+| 5 | The folder holds no registry | The folder has a journal, or is in use |
+| 1 | Any other failure | It can't read or write the folder |
+
+The journal is never compacted. To back it up, stop the server and copy the data folder. After a crash, a journal whose end is cut short or damaged still starts unattended, since that can't be told from an interrupted write. So does such a copy, if it was made while the server ran. The IDs that were lost then go to other schemas.
+
+The registry is kept in memory, and may fill 70% of the limit, which is `STET_MEMORY` (as in `STET_MEMORY=2G`), or else the container's or the machine's memory. When memory is full, connections may be reset or get `ERR busy`, though nothing that was confirmed is lost. To avoid that, leave 1 MB of that 70% free for each client that may send or fetch a large schema at the same time. A schema of the largest size takes about 0.2 MB, so 256 MB is enough for 600 of them and 50 such clients.
 
 ## The protocol
 A request is one line of words, and its reply is one line. Requests may be pipelined. Connect with a tool such as `nc 127.0.0.1 7000`, and send the lines on the left:
@@ -65,6 +78,13 @@ The journal:
 - Given the records that a server has journaled, in order, a replay accepts them all, and rebuilds the same IDs, numbers, schemas, modes and deletions. That covers encoding and decoding the records, and any number of restarts. It takes two maps with the same entries in the same order to be the same.
 - An answer about the registry is given only after a wait for the journal's sync has succeeded, and that wait is for all that had been journaled when the answer was worked out.
 
+The data folder:
+- A registry is only created with `--init` and without `--listen`.
+- A start only opens the journal after it has looked at the folder's two journal files and judged that one was begun. Two empty files are never judged so.
+- `--init` only writes or removes a file after it has locked the folder, and judged that no journal was begun there and that neither file is locked. A file that was read as longer than 16 bytes, as any with a record is, always counts as a journal.
+
+Reading those files is only tested, and so is that the judgment agrees with the journal library's in other cases. A look can't see what's done to the files just after it, so don't remove or replace them while a server is starting.
+
 A connection:
 - Only a line that has ended in a newline is run, and only once. Its reply is made from the registry's answer to that very command, or is `unconfirmed` if the wait for the sync failed. Each line's reply is handed to the connection before the next line is read, and sent before a later request waits for the disk.
 
@@ -78,8 +98,9 @@ At each start, replay checks that every record can come next, so that a new vers
 - That clients who act at once get the answers of some sequential order, which a plain model of the registry checks. It also checks histories of up to 36 versions in full, across restarts.
 - Parsing requests, the wording of replies, and the log.
 - The limits on connections: the idle time, the time and size of a line, and `busy`.
+- That `--init` is on disk when it says so, that a crash during it needs no repair, and that it's safe beside another `--init` or a start.
 - The options, the exit codes, and that other users can't read the journal.
 - The largest sizes, and running out of memory. On a subject of a million fields, the slowest command took about 0.2 s, during which other clients wait.
 
 ## The code
-In src/, `schemas`, `compatibility`, `history`, `subjects` and `registry` hold the rules, each building on the one before, and do no I/O. `state` joins them to the journal, and `journal` says what its entries mean, for the proofs alone. `protocol`, `talk` and `activity` parse, answer and log requests. NOTES.md has the rules that must always hold, and the questions that SPEC.md leaves open.
+In src/, `schemas`, `compatibility`, `history`, `subjects` and `registry` hold the rules, each building on the one before, and do no I/O. `state` joins them to the journal, and `journal` says what its entries mean, for the proofs alone. `data_folder` opens the journal or creates it. `protocol`, `talk` and `activity` parse, answer and log requests. NOTES.md has the rules that must always hold, and the answers to what SPEC.md leaves open.
