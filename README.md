@@ -81,7 +81,7 @@ The journal:
 The data folder:
 - A registry is only created with `--init` and without `--listen`.
 - A start only opens the journal after it has looked at the folder's two journal files and judged that one was begun. Two empty files are never judged so.
-- `--init` only writes or removes a file after it has locked the folder, and judged that no journal was begun there and that neither file is locked. A file that was read as longer than 16 bytes, as any with a record is, always counts as a journal.
+- `--init` only writes or removes a file after it has taken a lock, and then judged that no journal was begun in the folder and that neither file is locked. A file that was read as longer than 16 bytes, as any with a record is, always counts as a journal.
 
 Reading those files is only tested, and so is that the judgment agrees with the journal library's in other cases. A look can't see what's done to the files just after it, so don't remove or replace them while a server is starting.
 
