@@ -4,8 +4,8 @@
 None.
 
 ## Rules that must always hold
-1. Any two live versions of a subject satisfy its mode, so a reader that the mode protects never meets a record that it can't read. No registration, restore or change of mode gets around that.
-2. I'm only refused for a true reason. If it's as incompatible, two versions really would break the mode.
+1. Any two live versions of a subject satisfy its mode at every depth, so a reader that the mode protects never meets a record that it can't read. No registration, restore or change of mode gets around that.
+2. I'm only refused for a true reason. If it's as incompatible, two versions really would break the mode, in the field whose path I'm given.
 3. Registering a schema that the subject already has never gives me a new ID or number. If that version is live, I get its own. If it's deleted, it's restored with its own, or I'm refused just as restoring it would be.
 4. An ID, or a subject and a version number, means the same schema forever. Deleting a version doesn't free either.
 5. Whatever I was told is still true after a crash or a power failure, with the same IDs and numbers.
@@ -14,6 +14,7 @@ None.
 8. A line that's cut off before its newline is never run, and pipelined requests are answered in order. No reply waits for the disk on a later request's account.
 9. Only `--init` begins a new journal. No start of the server does, whatever state the folder is in.
 10. `--init` never alters or removes a journal in which any change is recorded.
+11. No live version ever refers to a deleted or missing one, even when clients act at once, or after a crash.
 
 ## Other rules
 - A data folder holds no registry if it's missing, or if each of its two journal files is absent, empty, or no more than an interrupted `--init` leaves. A start on it exits with 5, and creates and changes nothing.
@@ -25,6 +26,10 @@ None.
 - A folder with no journal, but with the marks of an unfinished Stet backup or restore (such as `journal~.0`), gets 5 from both a start and `--init`, which says what it found.
 - Exactly one of `--init` and `--listen` has to be given, so `--init` can't be left in a service's start line.
 - A mode covers every pair of a subject's live versions, and not only neighbors, since a field that's dropped and comes back with another type passes every check between neighbors.
+- A reference's version is read as `GET` reads one, so `item@01` is `item@1`, which is how a fetch shows it. A number that `GET` would call bad gets `ERR bad_field`.
+- A list counts as one field and adds no depth, though a list of references counts all that its reference holds, once.
+- A version that's named by a later one of its own subject is in use like any other.
+- A schema that's over 1,000 fields only through its references is logged as a refused registration, and one with over 1,000 of its own as a badly written line.
 - Deleted versions aren't history, so they block neither a registration nor a tighter mode. Newer readers may be unable to read the records that were written with them.
 - A service that registers its schema at startup can undo a deletion (rule 3).
 - Subjects don't share IDs, even for the same schema.
