@@ -20,11 +20,18 @@ table can_hold(reader: Type, written: Type) -> Bool {
 
 // A side is none if its schema doesn't have the field. A reader skips a field that it doesn't know.
 fn can_read(reader: Field?, writer: Field?) -> Bool {
-  claim result == Value.all.all(value => not may_write(writer, value) or accepts(reader, value))
+  claim result == Kind.all.all(kind => {
+    [false, true].all(is_list => {
+      value = Value { kind, is_list }
+      not may_write(writer, value) or accepts(reader, value)
+    })
+  })
 
   wanted = reader else return true
   written = writer else return wanted.is_optional
-  can_hold(wanted.holds, written.holds) and (wanted.is_optional or not written.is_optional)
+  wanted.is_list == written.is_list
+    and can_hold(wanted.holds, written.holds)
+    and (wanted.is_optional or not written.is_optional)
 }
 
 // Whether one field, as it is in an older and a newer schema, satisfies the mode.
@@ -69,10 +76,12 @@ spec fn reads(reader: Schema, writer: Schema) -> Bool {
 }
 
 // What a record can have in a field. The registry never sees records, so only claims use this.
-pub type Value = left_out | truth | int32 | int64 | float32 | float64 | text | binary
+pub data Value { kind: Kind, is_list: Bool }
+pub type Kind = left_out | truth | int32 | int64 | float32 | float64 | text | binary
 
 spec fn is_valid(field: Field, value: Value) -> Bool {
-  match value {
+  if value.kind is not :left_out and value.is_list != field.is_list { return false }
+  match value.kind {
     :left_out => field.is_optional
     :truth => field.holds is :bool
     :int32 => field.holds is :int | :long | :double
@@ -85,7 +94,7 @@ spec fn is_valid(field: Field, value: Value) -> Bool {
 }
 
 spec fn may_write(writer: Field?, value: Value) -> Bool {
-  if writer is some(field) { is_valid(field, value) } else { value is :left_out }
+  if writer is some(field) { is_valid(field, value) } else { value.kind is :left_out }
 }
 
 spec fn accepts(reader: Field?, value: Value) -> Bool {

@@ -21,6 +21,8 @@ test "each kind of edit satisfies just the modes that it should" {
     ("a:int?", "a:long", "none"),
     ("a:int?", "a:string?", "none"),
     ("a:int", "b:int", "none"),
+    ("a:[int]", "a:[int]?", "none backward"),
+    ("a:int", "a:int b:[int]", "none forward"),
   ] {
     expect (older, newer, modes_satisfied(older, newer)[..]) == (older, newer, modes)
   }
@@ -31,6 +33,13 @@ test "a type only widens to one that holds all of its values" {
   widenings = ["int long", "int double", "float double", "string bytes"]
   is_backward = modes_satisfied("a:{from}", "a:{to}").contains("backward")
   expect is_backward == (from == to or widenings.has("{from} {to}"))
+}
+
+test "a list widens as its items do, and never reads or is read by anything else" {
+  (from, to) = (each(Type.all).name, each(Type.all).name)
+  expect modes_satisfied("a:[{from}]", "a:[{to}]") == modes_satisfied("a:{from}", "a:{to}")
+  expect modes_satisfied("a:[{from}]", "a:{to}") == "none"
+  expect modes_satisfied("a:{from}", "a:[{to}]") == "none"
 }
 
 test "the field that breaks the mode is named" {

@@ -7,6 +7,15 @@ test "a field has a name and a type, and may be optional" {
   expect schema.get("note") == Field { holds: :string, is_optional: true }
 }
 
+test "a field may be a list, and its `?` goes last" {
+  schema = parsed("ids:[long] tags:[string]?")
+  expect schema.get("ids") == Field { holds: :long, is_optional: false, is_list: true }
+  expect schema.get("tags") == Field { holds: :string, is_optional: true, is_list: true }
+  expect parsed(
+    each("a:[int?]", "a:[[int]]", "a:[]", "a:[int", "a:int]", "a:[int]??", "a:?[int]", "[a]:int")
+  ) fails :bad_field
+}
+
 test "the order of the fields makes no difference" {
   expect parsed("a:int b:bool") == parsed("b:bool a:int")
   expect parsed("a:int b:bool") != parsed("a:int b:bool?")
