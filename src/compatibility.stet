@@ -77,7 +77,7 @@ spec fn reads(reader: Schema, writer: Schema) -> Bool {
 
 // What a record can have in a field. The registry never sees records, so only claims use this.
 pub data Value { kind: Kind, is_list: Bool }
-pub type Kind = left_out | truth | int32 | int64 | float32 | float64 | text | binary
+pub type Kind = left_out | truth | int32 | int64 | float32 | float64 | text | binary | record
 
 spec fn is_valid(field: Field, value: Value) -> Bool {
   if value.kind is not :left_out and value.is_list != field.is_list { return false }
@@ -90,6 +90,7 @@ spec fn is_valid(field: Field, value: Value) -> Bool {
     :float64 => field.holds is :double
     :text => field.holds is :string | :bytes
     :binary => field.holds is :bytes
+    :record => field.holds is :record(_)
   }
 }
 

@@ -1,11 +1,10 @@
 // Finds the versions in a subject's history that break a mode. Version n is at position n - 1, and
 // only the live ones count.
 import ./compatibility { Mode, breaking_field, field_keeps, satisfies }
-import ./schemas { Name, Schema }
+import ./schemas { Name, Number, Schema }
 
-// Global IDs, and the version numbers within a subject, both count from 1.
+// Global IDs count from 1.
 pub type Id = Int where it >= 1
-pub type Number = Int where it >= 1
 
 pub data Version { id: Id, schema: Schema, is_live: Bool = true }
 

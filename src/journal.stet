@@ -19,11 +19,18 @@ pub spec fn is_in_order(entries: [Entry]) -> Bool {
   every at, entry in entries { can_follow(entries[..at], entry) }
 }
 
-// A new version has the next ID and number, and any other entry is about a version that's there.
+// A new version has the next ID and number, and names only versions that are there. Any other entry
+// is about a version that's there.
 pub spec fn can_follow(entries: [Entry], entry: Entry) -> Bool {
   size = versions_of(entries, entry.subject).size
   match entry.change {
-    :add(number, id, _) => number == size + 1 and id == id_count(entries) + 1
+    :add(number, id, schema) => number == size + 1
+      and id == id_count(entries) + 1
+      and every _, field in schema {
+        if field.holds is :record(named) {
+          named.number <= versions_of(entries, named.subject).size
+        }
+      }
     :set_mode(_) => true
     :delete(number) | :restore(number) => number <= size
   }

@@ -309,6 +309,48 @@ test "a line that isn't a command is logged without its words" {
   })
 }
 
+// ## Lists and references
+
+fn register_an_order() {
+  converse("ann", [
+    ("REGISTER address city:string zip:int", "OK 1 1 added"),
+    ("REGISTER item sku:string qty:int", "OK 2 1 added"),
+    ("REGISTER orders id:long ship:address@1 items:[item@1] tags:[string]?", "OK 3 1 added"),
+    ("REGISTER orders tags:[string]? items:[item@01] ship:address@1 id:long", "OK 3 1 unchanged"),
+    ("GET orders 1", "OK 3 1 live orders id:long ship:address@1 items:[item@1] tags:[string]?"),
+  ])
+}
+
+test "an order with its parts is registered, and fetched unexpanded after a restart" {
+  with_server(() => {
+    register_an_order()
+    restart_after(each(Ending.all))
+    expect send("bo", "ID 3")
+      == "OK 3 1 live orders id:long ship:address@1 items:[item@1] tags:[string]?"
+  })
+}
+
+test "a schema can only be registered or restored while all that it names is live" {
+  with_server(() => converse("ann", [
+    ("REGISTER node next:node@1?", "ERR missing_reference node 1"),
+    ("REGISTER node id:int", "OK 1 1 added"),
+    ("REGISTER node id:int next:node@1?", "OK 2 2 added"),
+    ("REGISTER node id:bool next:[node@3]", "ERR missing_reference node 3"),
+    ("DELETE node 2", "OK 2 2 deleted"),
+    ("DELETE node 1", "OK 1 1 deleted"),
+    ("REGISTER node id:bool", "OK 3 3 added"),
+
+    // These three are incompatible too.
+    ("RESTORE node 2", "ERR deleted_reference node 1"),
+    ("REGISTER node id:int next:node@1?", "ERR deleted_reference node 1"),
+    ("REGISTER node id:int last:node@3 next:[node@1]", "ERR deleted_reference node 1"),
+    ("GET node 1", "ERR deleted"),
+    ("DELETE node 3", "OK 3 3 deleted"),
+    ("RESTORE node 1", "OK 1 1 restored"),
+    ("REGISTER node id:int next:node@1?", "OK 2 2 restored"),
+  ]))
+}
+
 // ## Connections
 
 // This only listens, but it opens the connection if there isn't one.

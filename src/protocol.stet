@@ -1,8 +1,8 @@
 // The wire protocol, which README.md describes. A request is one line, and so is its reply.
 import ./compatibility { Mode }
-import ./history { Conflict, Number }
+import ./history { Conflict }
 import ./registry { Found, Query }
-import ./schemas { Name }
+import ./schemas { Name, Number }
 import ./state { Answer }
 import ./subjects { Refusal, Request }
 
@@ -42,10 +42,7 @@ pub fn begins_with_command(line: [u8]) -> Bool {
 
 fn parse_subject(word: Str) -> Name { Name.of(word) else fail BadLine.bad_subject }
 
-fn parse_number(word: Str) -> Number {
-  number = word.parse_digits(10) else fail BadLine.bad_number
-  Number.of(number) else fail BadLine.bad_number
-}
+fn parse_number(word: Str) -> Number { schemas.parse_number(word) else fail BadLine.bad_number }
 
 fn parse_mode(word: Str) -> Mode {
   Mode.all.first_where(mode => mode.word == word) else fail BadLine.bad_mode
@@ -75,6 +72,8 @@ fn format_refusal(refusal: Refusal) -> Text {
     :deleted => "deleted"
     :incompatible(Conflict { older, newer, field }) => "incompatible {older} {newer} {field}"
     :too_many_versions => "too_many_versions"
+    :missing_reference(named) => "missing_reference {named.subject} {named.number}"
+    :deleted_reference(named) => "deleted_reference {named.subject} {named.number}"
   }
 }
 

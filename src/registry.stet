@@ -1,7 +1,8 @@
 // All the subjects, and the global IDs of their versions.
 import bytes { Bytes }
-import ./history { Id, Number, Version }
-import ./schemas { Name }
+import ./history { Id, Version }
+import ./references { Catalog }
+import ./schemas { Name, Number, Reference }
 import ./subjects { Change, Decision, Refusal, Request, Subject }
 
 // A record of the journal. It holds the ID and number that the client was told, so that a replay
@@ -9,11 +10,9 @@ import ./subjects { Change, Decision, Refusal, Request, Subject }
 pub data Entry { subject: Name, change: Change }
 pub Entry is Bytes { is_saved = true }
 
-data Place { subject: Name, number: Number }
-
 pub type Registry {
-  subjects: Map<Name, Subject> = Map(),
-  places: List<Place> = [],  // The version with ID n is at position n - 1.
+  pub readonly subjects: Catalog = Map(),
+  places: List<Reference> = [],  // The version with ID n is at position n - 1.
 }
   // **Rule 4.** Each ID leads to a version that has that ID, and each version's ID leads back to
   // it.
@@ -55,8 +54,8 @@ pub fn Registry.find(self, query: Query) -> Found {
 
   place = match query {
     :by_id(id) => @places.get(id - 1) else fail Refusal.missing
-    :by_number(subject, number) => Place { subject, number }
-    :latest(subject) => Place { subject, number: @subject(subject).latest() }
+    :by_number(subject, number) => Reference { subject, number }
+    :latest(subject) => Reference { subject, number: @subject(subject).latest() }
   }
 
   // Records that were written with a deleted version still carry its ID, and have to be read.
@@ -66,12 +65,16 @@ pub fn Registry.find(self, query: Query) -> Found {
 }
 
 pub fn Registry.decide(self, name: Name, request: Request) -> Decision {
-  @subject(name).decide(request, @next_id())
+  @subject(name).decide(@subjects, request, @next_id())
 }
 
-// Whether an entry can come next. One that adds a version has to have the next ID and number.
+// Whether an entry can come next. One that adds a version has to have the next ID and number, and
+// can only name versions that are already there.
 pub fn Registry.fits(self, entry: Entry) -> Bool {
-  if entry.change is :add(_, id, _) and id != @next_id() { return false }
+  if entry.change is :add(_, id, schema) {
+    if id != @next_id() or not references.all_exist(@subjects, schema) { return false }
+  }
+
   @subject(entry.subject).fits(entry.change)
 }
 
@@ -92,7 +95,7 @@ pub fn Registry.apply(edit self, take entry: Entry) {
   }
 
   Entry { subject, change } = take entry
-  if change is :add(number, _, _) { @places.push(Place { subject, number }) }
+  if change is :add(number, _, _) { @places.push(Reference { subject, number }) }
   @subjects.get_or_insert(subject, Subject.new()).apply(change)
 }
 

@@ -10,7 +10,14 @@ fn is_name_byte(byte: u8) -> Bool {
   byte.is_letter() or byte.is_digit() or byte is '_' | '-' | '.'
 }
 
-pub type Type = bool | int | long | float | double | string | bytes
+// The versions of a subject count from 1.
+pub type Number = Int where it >= 1
+
+// One version of one subject.
+pub data Reference { subject: Name, number: Number }
+
+// The box keeps a field small, since most have no reference.
+pub type Type = bool | int | long | float | double | string | bytes | record(Box<Reference>)
 
 // A record may leave out an optional field. A list holds any number of values of its type.
 pub data Field { holds: Type, is_optional: Bool, is_list: Bool = false }
@@ -20,7 +27,7 @@ pub type Schema = Map<Name, Field>
 
 pub type Invalid = no_fields | too_many_fields | bad_field | repeated_field
 
-// Reads fields such as `id:long` and `tags:[string]?`.
+// Reads fields such as `id:long`, `tags:[string]?` and `ship:address@1`.
 pub fn parse(words: [Str]) -> Schema {
   if words.is_empty() { fail Invalid.no_fields }
   if words.size > max_fields { fail Invalid.too_many_fields }
@@ -40,15 +47,45 @@ fn parse_field(word: Str) -> (Name, Field)? {
   type_word = try rest
   bare = type_word.trim_suffix("?")
   item = bare.strip_prefix("[")?.strip_suffix("]")
-  holds = try Type.from_name(item else bare)
+  holds = try parse_type(item else bare)
   field = Field { holds, is_optional: type_word.ends_with("?"), is_list: item is not none }
   (try Name.of(name), field)
 }
+
+fn parse_type(word: Str) -> Type? {
+  (name, rest) = word.cut('@')
+  version = rest else return plain_type(name)
+  :record(Box.of(Reference { subject: try Name.of(name), number: try parse_number(version) }))
+}
+
+table plain_type(word: Str) -> Type? {
+  "bool"   => :bool
+  "int"    => :int
+  "long"   => :long
+  "float"  => :float
+  "double" => :double
+  "string" => :string
+  "bytes"  => :bytes
+  else     => none
+}
+
+pub fn parse_number(word: Str) -> Number? { Number.of(try word.parse_digits(10)) }
 
 // The reverse of `parse`.
 pub fn format(schema: Schema) -> Text { schema.map(format_field).join(" ") }
 
 fn format_field(name: Name, field: Field) -> Text {
   (open, close) = if field.is_list { ("[", "]") } else { ("", "") }
-  "{name}:{open}{field.holds.name}{close}{if field.is_optional { "?" } else { "" }}"
+  "{name}:{open}{format_type(field.holds)}{close}{if field.is_optional { "?" } else { "" }}"
+}
+
+fn format_type(holds: Type) -> Text {
+  if holds is :record(named) { format_reference(named) } else { "{holds}" }
+}
+
+pub fn format_reference(reference: Reference) -> Text { "{reference.subject}@{reference.number}" }
+
+// One of the schema's own fields holds a record of that version, or a list of them.
+pub spec fn names(schema: Schema, reference: Reference) -> Bool {
+  any _, field in schema { field.holds is :record(named) and named == reference }
 }

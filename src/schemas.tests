@@ -16,6 +16,29 @@ test "a field may be a list, and its `?` goes last" {
   ) fails :bad_field
 }
 
+test "a reference has a subject and a version's number" {
+  holds: Type = :record(Box.of(Reference { subject: "int", number: 12 }))
+  expect parsed("a:int@012").get("a") == Field { holds, is_optional: false }
+  expect parsed("a:[int@12]?").get("a") == Field { holds, is_optional: true, is_list: true }
+  expect parsed("a:p@1") != parsed("a:p@2")
+
+  bad = each(
+    "p@",
+    "@1",
+    "p@0",
+    "p@-1",
+    "p@+1",
+    "p@latest",
+    "p@1@1",
+    "p?@1",
+    "p/q@1",
+    "[p]@1",
+    "p@9223372036854775808",
+  )
+  expect parsed("a:{bad}") fails :bad_field
+  expect parsed("a:[{bad}]") fails :bad_field
+}
+
 test "the order of the fields makes no difference" {
   expect parsed("a:int b:bool") == parsed("b:bool a:int")
   expect parsed("a:int b:bool") != parsed("a:int b:bool?")

@@ -79,7 +79,7 @@ pub fn State.submit(edit self, subject: Name, request: Request) -> Answer {
   // take it, or it needs memory that isn't there.
   claim match result {
     :accepted(_) => true
-    :refused(refusal) => was.is_true_reason(request, refusal)
+    :refused(refusal) => was.is_true_reason((old @registry).subjects, request, refusal)
     :not_saved => wal.write failed _
       or (config.has_memory_for_growth returned false
         and (old @registry).lacks_place_for(subject, request))

@@ -3,8 +3,9 @@
 // A request is handled in two steps. `decide` judges it and edits nothing, and `apply` makes the
 // change that was decided on.
 import ./compatibility { Mode }
-import ./history { Conflict, Id, Number, Version }
-import ./schemas { Schema }
+import ./history { Conflict, Id, Version }
+import ./references { Catalog }
+import ./schemas { Number, Reference, Schema }
 
 // This bounds the work of one request, which may look at every version of its subject.
 pub const max_versions = 1_000
@@ -23,7 +24,13 @@ pub type Change =
   | delete(Number)
   | restore(Number)
 
-pub type Refusal = missing | deleted | incompatible(Conflict) | too_many_versions
+pub type Refusal =
+  | missing
+  | deleted
+  | incompatible(Conflict)
+  | too_many_versions
+  | missing_reference(Reference)
+  | deleted_reference(Reference)
 
 // What the client is told about a request that was accepted.
 pub type Receipt = version(id: Id, number: Number, outcome: Outcome) | mode(now: Mode, was: Mode)
@@ -75,11 +82,11 @@ fn Subject.number_of(self, schema: Schema) -> Number? {
   at + 1
 }
 
-pub fn Subject.decide(self, request: Request, next_id: Id) -> Decision {
+pub fn Subject.decide(self, catalog: Catalog, request: Request, next_id: Id) -> Decision {
   claim if succeeds and result.change is some(change) { @fits(change) and @is_safe(change) }
 
   // **Rule 2.** Each refusal is for a true reason.
-  claim if fails refusal { @is_true_reason(request, refusal) }
+  claim if fails refusal { @is_true_reason(catalog, request, refusal) }
 
   // **Rule 3.** A schema that's already here gets its own ID and number. If it's live, it always
   // does.
@@ -95,18 +102,19 @@ pub fn Subject.decide(self, request: Request, next_id: Id) -> Decision {
   claim if @is_sound() and @is_as_asked(request) { succeeds and result.change is none }
 
   match request {
-    :register(schema) => @decide_register(schema, next_id)
+    :register(schema) => @decide_register(catalog, schema, next_id)
     :set_mode(mode) => @decide_mode(mode)
     :delete(number) => @decide_delete(number)
-    :restore(number) => @decide_restore(number)
+    :restore(number) => @decide_restore(catalog, number)
   }
 }
 
-fn Subject.decide_register(self, schema: Schema, id: Id) -> Decision {
+fn Subject.decide_register(self, catalog: Catalog, schema: Schema, id: Id) -> Decision {
   // Restoring leaves a live version as it is.
-  if @number_of(schema) is some(existing) { return @decide_restore(existing) }
+  if @number_of(schema) is some(existing) { return @decide_restore(catalog, existing) }
 
   if @versions.size >= max_versions { fail Refusal.too_many_versions }
+  check_references(catalog, schema)
   number = @versions.size + 1
   if history.conflict_with(@versions, @mode, number, schema) is some(conflict) {
     fail Refusal.incompatible(conflict)
@@ -124,18 +132,27 @@ fn Subject.decide_delete(self, number: Number) -> Decision {
   Decision { receipt: :version(version.id, number, :deleted), change: :delete(number) }
 }
 
-// Other versions may have been added, and the mode tightened, while this one was deleted.
-fn Subject.decide_restore(self, number: Number) -> Decision {
+// While this version was deleted, others may have been added, the mode tightened, and those that it
+// names deleted.
+fn Subject.decide_restore(self, catalog: Catalog, number: Number) -> Decision {
   version = @version(number)
   if version.is_live {
     return Decision { receipt: :version(version.id, number, :unchanged) }
   }
 
+  check_references(catalog, version.schema)
   if history.conflict_with(@versions, @mode, number, version.schema) is some(conflict) {
     fail Refusal.incompatible(conflict)
   }
 
   Decision { receipt: :version(version.id, number, :restored), change: :restore(number) }
+}
+
+// A live version's own references are live, so there's no need to look deeper.
+fn check_references(catalog: Catalog, schema: Schema) {
+  named = references.first_dangling(catalog, schema) else return
+  if references.find(catalog, named) is none { fail Refusal.missing_reference(named) }
+  fail Refusal.deleted_reference(named)
 }
 
 // Going from backward to forward loosens one way and tightens the other, so every change is
@@ -196,14 +213,34 @@ pub spec fn Subject.is_safe(self, change: Change) -> Bool {
   }
 }
 
-pub spec fn Subject.is_true_reason(self, request: Request, refusal: Refusal) -> Bool {
+pub spec fn Subject.is_true_reason(
+  self,
+  catalog: Catalog,
+  request: Request,
+  refusal: Refusal,
+) -> Bool {
   opaque
   match refusal {
     :incompatible(conflict) => @is_real(request, conflict)
     :missing => request is :delete(number) | :restore(number) and number > @versions.size
     :too_many_versions =>
       request is :register(schema) and not @has(schema) and @versions.size >= 1_000
+    :missing_reference(named) =>
+      @would_name(request, named) and references.find(catalog, named) is none
+    :deleted_reference(named) => @would_name(request, named)
+      and references.find(catalog, named) is some(version)
+      and not version.is_live
     :deleted => false
+  }
+}
+
+// The request asks for a version to be live that names this one.
+spec fn Subject.would_name(self, request: Request, named: Reference) -> Bool {
+  match request {
+    :register(schema) => schemas.names(schema, named)
+    :restore(number) =>
+      @versions.get(number - 1) is some(version) and schemas.names(version.schema, named)
+    :set_mode(_) | :delete(_) => false
   }
 }
 

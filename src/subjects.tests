@@ -1,7 +1,7 @@
 fn schema_numbered(n: Int) -> Schema { schemas.parse(["f{n}:int?"]) }
 
 fn Subject.submit(edit self, request: Request) -> Receipt {
-  decision = @decide(request, @versions.size + 1)
+  decision = @decide(Catalog(), request, @versions.size + 1)
   if decision.change is some(change) { @apply(change) }
   decision.receipt
 }
