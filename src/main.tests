@@ -351,6 +351,52 @@ test "a schema can only be registered or restored while all that it names is liv
   ]))
 }
 
+test "a version can't be deleted while a live one names it, and is told of the lowest ID" {
+  with_server(() => {
+    converse("ann", [
+      ("MODE early none", "OK none"),
+      ("REGISTER early id:int", "OK 1 1 added"),
+      ("REGISTER item sku:string", "OK 2 1 added"),
+      ("REGISTER late one:item@1 all:[item@1]", "OK 3 1 added"),
+      ("REGISTER early inner:late@1", "OK 4 2 added"),
+      ("REGISTER early all:[item@1]?", "OK 5 3 added"),
+      ("REGISTER item sku:string was:item@1?", "OK 6 2 added"),
+      ("DELETE item 1", "ERR in_use late 1"),
+      ("DELETE late 1", "ERR in_use early 2"),
+      ("DELETE early 2", "OK 4 2 deleted"),
+      ("DELETE late 1", "OK 3 1 deleted"),
+    ])
+
+    restart_after(each(Ending.all))
+    converse("bo", [
+      ("DELETE item 1", "ERR in_use early 3"),
+      ("RESTORE late 1", "OK 3 1 restored"),
+      ("DELETE item 1", "ERR in_use late 1"),
+      ("DELETE late 1", "OK 3 1 deleted"),
+      ("DELETE early 3", "OK 5 3 deleted"),
+      ("DELETE item 1", "ERR in_use item 2"),
+      ("DELETE item 2", "OK 6 2 deleted"),
+      ("DELETE item 1", "OK 2 1 deleted"),
+      ("DELETE item 1", "OK 2 1 unchanged"),
+    ])
+  })
+}
+
+test "if a part is named and deleted at the same moment, just one of the two goes through" {
+  with_server(() => {
+    expect send("ann", "REGISTER part x:int") == "OK 1 1 added"
+    (named, deleted) = simulate(
+      only: [],
+      () => tasks.all(
+        () => send("bo", "REGISTER whole p:part@1"),
+        () => send("cy", "DELETE part 1"),
+      ),
+    )
+    expect (named[..], deleted[..]) is ("OK 2 1 added", "ERR in_use whole 1")
+      | ("ERR deleted_reference part 1", "OK 1 1 deleted")
+  })
+}
+
 // ## Connections
 
 // This only listens, but it opens the connection if there isn't one.

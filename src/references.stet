@@ -11,6 +11,13 @@ pub fn find(catalog: Catalog, reference: Reference) -> read Version? {
   catalog.get(reference.subject)?.versions.get(reference.number - 1)
 }
 
+// This is for a reference that has been checked, as those in every stored schema have.
+pub fn follow(catalog: Catalog, reference: Reference) -> read Version {
+  from catalog
+
+  find(catalog, reference) else panic("a version is never removed")
+}
+
 pub fn all_exist(catalog: Catalog, schema: Schema) -> Bool {
   schema.all((_, field) => field.holds is not :record(named) or find(catalog, named) is not none)
 }

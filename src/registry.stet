@@ -4,6 +4,7 @@ import ./history { Id, Version }
 import ./references { Catalog }
 import ./schemas { Name, Number, Reference }
 import ./subjects { Change, Decision, Refusal, Request, Subject }
+import ./users { Users }
 
 // A record of the journal. It holds the ID and number that the client was told, so that a replay
 // never has to work them out or judge the change again.
@@ -13,6 +14,7 @@ pub Entry is Bytes { is_saved = true }
 pub type Registry {
   pub readonly subjects: Catalog = Map(),
   places: List<Reference> = [],  // The version with ID n is at position n - 1.
+  users: Users = Users.new(),
 }
   // **Rule 4.** Each ID leads to a version that has that ID, and each version's ID leads back to
   // it.
@@ -65,7 +67,23 @@ pub fn Registry.find(self, query: Query) -> Found {
 }
 
 pub fn Registry.decide(self, name: Name, request: Request) -> Decision {
-  @subject(name).decide(@subjects, request, @next_id())
+  decision = @subject(name).decide(@subjects, request, @next_id())
+  if decision.change is some(:delete(number))
+      and @first_live_user(Reference { subject: name, number }) is some(user) {
+    fail Refusal.in_use(user)
+  }
+
+  decision
+}
+
+// Of the live versions that name this one directly, returns the one with the lowest ID.
+fn Registry.first_live_user(self, named: Reference) -> Reference? {
+  for id in @users.of(named) {
+    place = @places.get(id - 1) else panic("only stored versions are listed as users")
+    if references.follow(@subjects, place).is_live { return place }
+  }
+
+  none
 }
 
 // Whether an entry can come next. One that adds a version has to have the next ID and number, and
@@ -95,7 +113,11 @@ pub fn Registry.apply(edit self, take entry: Entry) {
   }
 
   Entry { subject, change } = take entry
-  if change is :add(number, _, _) { @places.push(Reference { subject, number }) }
+  if change is :add(number, id, schema) {
+    @places.push(Reference { subject, number })
+    @users.add(id, schema)
+  }
+
   @subjects.get_or_insert(subject, Subject.new()).apply(change)
 }
 

@@ -31,6 +31,7 @@ pub type Refusal =
   | too_many_versions
   | missing_reference(Reference)
   | deleted_reference(Reference)
+  | in_use(by: Reference)
 
 // What the client is told about a request that was accepted.
 pub type Receipt = version(id: Id, number: Number, outcome: Outcome) | mode(now: Mode, was: Mode)
@@ -230,7 +231,7 @@ pub spec fn Subject.is_true_reason(
     :deleted_reference(named) => @would_name(request, named)
       and references.find(catalog, named) is some(version)
       and not version.is_live
-    :deleted => false
+    :deleted | :in_use(_) => false
   }
 }
 
