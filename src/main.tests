@@ -397,6 +397,57 @@ test "if a part is named and deleted at the same moment, just one of the two goe
   })
 }
 
+// The next ID has to be `first_id`.
+fn reach_the_limits(connection: Str, first_id: Int) {
+  fields = List.filled_by(499, at => "f{at + 1}:int").join(" ")
+  converse(connection, [
+    ("REGISTER wide {fields}", "OK {first_id} 1 added"),
+    ("REGISTER two a:wide@1 b:[wide@1] c:int", "ERR too_many_fields"),
+    ("REGISTER two a:wide@1 b:[wide@1]", "OK {first_id + 1} 1 added"),
+    ("REGISTER d1 x:int", "OK {first_id + 2} 1 added"),
+  ])
+
+  for depth in 2..=10 {
+    expect send(connection, "REGISTER d{depth} x:d{depth - 1}@1")
+      == "OK {first_id + 1 + depth} 1 added"
+  }
+
+  expect send(connection, "REGISTER d11 x:[d10@1]") == "ERR too_deep"
+}
+
+test "a schema has at most 1,000 fields and 10 levels, counting those in its references" {
+  with_server(() => {
+    reach_the_limits("ann", 1)
+    restart_after(:kill)
+
+    // The refused ones are incompatible too.
+    converse("bo", [
+      ("REGISTER d1 x:two@1?", "ERR too_many_fields"),
+      ("REGISTER d1 x:d1@1 y:d10@1? z:int", "ERR too_deep"),
+      ("REGISTER lists x:[d9@1] y:[d9@1] z:[int]", "OK 13 1 added"),
+    ])
+  })
+}
+
+test "a refusal for a reference or a limit is logged with its subject and version" {
+  with_server(() => {
+    reach_the_limits("ann", 1)
+    expect send("ann", "DELETE d10 1") == "OK 12 1 deleted"
+    expect send("ann", "DELETE d9 1") == "OK 11 1 deleted"
+    since = checkpoint()
+    for request in ["REGISTER d1 x:d1@2", "RESTORE d10 1", "DELETE d1 1", "REGISTER d1 x:two@1"] {
+      _ = send("ann", request)
+    }
+
+    expect activity_in(since.log_lines()) == [
+      `warn: registration refused subject="d1" version=2 reply="ERR missing_reference d1 2"`,
+      `warn: restore refused subject="d10" version=1 reply="ERR deleted_reference d9 1"`,
+      `warn: deletion refused subject="d1" version=1 reply="ERR in_use d2 1"`,
+      `warn: registration refused subject="d1" version=2 reply="ERR too_many_fields"`,
+    ]
+  })
+}
+
 // ## Connections
 
 // This only listens, but it opens the connection if there isn't one.

@@ -72,6 +72,7 @@ fn format_refusal(refusal: Refusal) -> Text {
     :deleted => "deleted"
     :incompatible(Conflict { older, newer, field }) => "incompatible {older} {newer} {field}"
     :too_many_versions => "too_many_versions"
+    :too_large(excess) => excess.name
     :missing_reference(named) => "missing_reference {named.subject} {named.number}"
     :in_use(user) => "in_use {user.subject} {user.number}"
     :deleted_reference(named) => "deleted_reference {named.subject} {named.number}"

@@ -1,6 +1,6 @@
 // Follows the references in a schema. A reference may lead to any subject, so this sees them all.
 import ./history { Version }
-import ./schemas { Name, Reference, Schema }
+import ./schemas { Field, Name, Reference, Schema, max_fields }
 import ./subjects { Subject }
 
 pub type Catalog = Map<Name, Subject>
@@ -36,6 +36,34 @@ pub fn first_dangling(catalog: Catalog, schema: Schema) -> Reference? {
   none
 }
 
+pub type Excess = too_many_fields | too_deep
+
+// Counts a schema's fields, with those inside its references, which may go `levels` deep in all. It
+// stops as soon as it's over a limit, so it never visits many more fields than a schema may have.
+pub fn count_fields(catalog: Catalog, schema: Schema, levels: Size) -> Size {
+  claim if succeeds {
+    result == field_count(catalog, schema, levels)
+      and result <= max_fields
+      and not is_deeper_than(catalog, schema, levels)
+  }
+
+  claim if fails :too_many_fields { field_count(catalog, schema, levels) > max_fields }
+  claim if fails :too_deep { is_deeper_than(catalog, schema, levels) }
+
+  if levels == 0 { fail Excess.too_deep }
+  var count = 0
+  for at in 0..schema.size {
+    count += 1
+    if schema.value_at(at).holds is :record(named) {
+      count += count_fields(catalog, follow(catalog, named).schema, levels - 1)
+    }
+
+    if count > max_fields { fail Excess.too_many_fields }
+  }
+
+  count
+}
+
 // ## The terms of the claims
 
 pub spec fn is_live(catalog: Catalog, reference: Reference) -> Bool {
@@ -45,5 +73,36 @@ pub spec fn is_live(catalog: Catalog, reference: Reference) -> Bool {
 pub spec fn all_live(catalog: Catalog, schema: Schema) -> Bool {
   every _, field in schema {
     if field.holds is :record(named) { is_live(catalog, named) }
+  }
+}
+
+// The schema of the records that a field holds, if it's a reference.
+pub spec fn inner(catalog: Catalog, field: Field) -> Schema? {
+  :record(named) = field.holds else return none
+  find(catalog, named)?.schema
+}
+
+// The fields in the top `levels` of a schema. Each counts as one, plus all that its reference
+// holds.
+pub spec fn field_count(catalog: Catalog, schema: Schema, levels: Int) -> Int {
+  decreases max(levels, 0)
+  claim result >= 0
+
+  if levels <= 0 { return 0 }
+  schema.entry_list().sum(entry => {
+    1
+      + if inner(catalog, entry.value) is some(held) {
+        field_count(catalog, held, levels - 1)
+      } else {
+        0
+      }
+  })
+}
+
+pub spec fn is_deeper_than(catalog: Catalog, schema: Schema, levels: Int) -> Bool {
+  decreases max(levels, 0)
+
+  levels <= 0 or any _, field in schema {
+    inner(catalog, field) is some(held) and is_deeper_than(catalog, held, levels - 1)
   }
 }

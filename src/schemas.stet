@@ -1,7 +1,8 @@
 // What a schema is, and how it's written on the wire.
 
 pub const max_name_size = 128
-pub const max_fields = 1_000
+pub const max_fields = 1_000  // counting those inside references
+pub const max_levels = 10
 
 // The name of a subject or a field.
 pub type Name = Text where 1 <= it.size <= max_name_size and it.bytes.all(is_name_byte)

@@ -4,7 +4,7 @@
 // change that was decided on.
 import ./compatibility { Mode }
 import ./history { Conflict, Id, Version }
-import ./references { Catalog }
+import ./references { Catalog, Excess }
 import ./schemas { Number, Reference, Schema }
 
 // This bounds the work of one request, which may look at every version of its subject.
@@ -29,6 +29,7 @@ pub type Refusal =
   | deleted
   | incompatible(Conflict)
   | too_many_versions
+  | too_large(Excess)
   | missing_reference(Reference)
   | deleted_reference(Reference)
   | in_use(by: Reference)
@@ -116,6 +117,10 @@ fn Subject.decide_register(self, catalog: Catalog, schema: Schema, id: Id) -> De
 
   if @versions.size >= max_versions { fail Refusal.too_many_versions }
   check_references(catalog, schema)
+  _ = references.count_fields(catalog, schema, schemas.max_levels) catch excess {
+    fail Refusal.too_large(excess)
+  }
+
   number = @versions.size + 1
   if history.conflict_with(@versions, @mode, number, schema) is some(conflict) {
     fail Refusal.incompatible(conflict)
@@ -231,6 +236,10 @@ pub spec fn Subject.is_true_reason(
     :deleted_reference(named) => @would_name(request, named)
       and references.find(catalog, named) is some(version)
       and not version.is_live
+    :too_large(:too_many_fields) =>
+      request is :register(schema) and references.field_count(catalog, schema, 10) > 1_000
+    :too_large(:too_deep) =>
+      request is :register(schema) and references.is_deeper_than(catalog, schema, 10)
     :deleted | :in_use(_) => false
   }
 }
