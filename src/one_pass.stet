@@ -1,0 +1,124 @@
+// Checks every pair in a series of schemas, oldest first, without comparing each pair. A full
+// subject has half a million pairs.
+import ./compatibility { Mode, breaking_field, field_keeps, satisfies }
+import ./schemas { Name, Schema }
+
+// The positions of two schemas that break a mode, and a field in which they do.
+pub data Clash { older: Size, newer: Size, field: Name }
+
+// If a field keeps the mode from one schema to a second, and from that to a third, then it does
+// from the first to the third. The exception is a field that the second lacks, so each field is
+// also compared with the last schema that had it.
+pub fn find_clash(series: [read Schema], mode: Mode) -> Clash? {
+  claim if result is none { keeps_below(series, mode, series.size) }
+  claim if result is some(clash) { is_real(series, mode, clash) }
+
+  var last_seen = Map<Str, Size>()
+  for at, schema in series {
+    // The schemas so far keep the mode among themselves.
+    invariant keeps_below(series, mode, at)
+
+    // `last_seen` has the last one with each field.
+    invariant is_last_seen(series, at, last_seen)
+
+    if at > 0 and breaking_field(mode, series[at - 1], schema) is some(field) {
+      return Clash { older: at - 1, newer: at, field }
+    }
+
+    if clash_with_last_seen(series, mode, at, last_seen) is some(clash) { return clash }
+    prove every older in 0..at { satisfies(mode, series[older], schema) } by {
+      older_ones_follow(series, mode, at, last_seen, older)
+    }
+
+    note_fields(edit last_seen, schema, at)
+  }
+
+  none
+}
+
+fn clash_with_last_seen(
+  series: [read Schema],
+  mode: Mode,
+  at: Size,
+  last_seen: Map<Str, Size>,
+) -> Clash? {
+  proved require at < series.size and is_last_seen(series, at, last_seen)
+
+  claim if result is none { keeps_last_seen(series, mode, at, last_seen) }
+  claim if result is some(clash) { is_real(series, mode, clash) }
+
+  for name, field in series[at] {
+    seen = last_seen.get(name) else continue
+    if not field_keeps(mode, series[seen].get(name), field) {
+      return Clash { older: seen, newer: at, field: name }
+    }
+  }
+
+  none
+}
+
+fn note_fields(edit last_seen: Map<Str, Size>, schema: Schema, at: Size) {
+  from schema
+
+  claim every name: Str {
+    last_seen.get(name) == if schema.has(name) { at } else { (old last_seen).get(name) }
+  }
+
+  for name, _ in schema { last_seen[name] = at }
+}
+
+// ## The terms of the claims
+
+spec fn keeps_below(series: [read Schema], mode: Mode, end: Int) -> Bool {
+  every newer in 0..min(end, series.size) {
+    every older in 0..newer { satisfies(mode, series[older], series[newer]) }
+  }
+}
+
+spec fn is_real(series: [read Schema], mode: Mode, clash: Clash) -> Bool {
+  Clash { older, newer, field } = clash
+  older < newer < series.size
+    and not field_keeps(mode, series[older].get(field), series[newer].get(field))
+}
+
+// ## Why one pass is enough
+
+spec fn is_last_seen(series: [read Schema], end: Int, last_seen: Map<Str, Size>) -> Bool {
+  (every name, seen in last_seen { seen < end and seen < series.size and series[seen].has(name) })
+    and every at, schema in series {
+      if at < end {
+        every name, _ in schema { last_seen.get(name) is some(seen) and at <= seen }
+      }
+    }
+}
+
+spec fn keeps_last_seen(
+  series: [read Schema],
+  mode: Mode,
+  at: Size,
+  last_seen: Map<Str, Size>,
+) -> Bool {
+  at < series.size and every name, field in series[at] {
+    if last_seen.get(name) is some(seen) {
+      seen < series.size and field_keeps(mode, series[seen].get(name), field)
+    }
+  }
+}
+
+proof fn older_ones_follow(
+  series: [read Schema],
+  mode: Mode,
+  at: Size,
+  last_seen: Map<Str, Size>,
+  older: Int,
+) {
+  require 0 <= older < at < series.size and keeps_below(series, mode, at)
+  require is_last_seen(series, at, last_seen) and keeps_last_seen(series, mode, at, last_seen)
+  require satisfies(mode, series[at - 1], series[at])
+
+  claim satisfies(mode, series[older], series[at])
+
+  if older < at - 1 {
+    compatibility.schemas_chain(mode, series[older], series[at - 1], series[at])
+  }
+}
