@@ -1,4 +1,5 @@
-// When two schemas are compatible. It doesn't know about subjects or their history.
+// When the fields of two schemas are compatible. It doesn't know about subjects or their history,
+// and leaves what's inside a reference to `nesting`.
 import ./schemas { Field, Name, Schema, Type }
 
 // Under `backward`, a newer version has to read an older one's records, and under `forward`, an
@@ -12,10 +13,11 @@ pub table Mode | word: Str  | is_backward: Bool | is_forward: Bool {
 
 // A reader accepts a value of another type only if none of it can be lost.
 table can_hold(reader: Type, written: Type) -> Bool {
-  :long   | :int           => true
-  :double | :int or :float => true
-  :bytes  | :string        => true
-  _       | _              => reader == written
+  :long      | :int           => true
+  :double    | :int or :float => true
+  :bytes     | :string        => true
+  :record(_) | :record(_)     => true
+  _          | _              => reader == written
 }
 
 // A side is none if its schema doesn't have the field. A reader skips a field that it doesn't know.
@@ -42,7 +44,7 @@ pub fn field_keeps(mode: Mode, older: Field?, newer: Field?) -> Bool {
 
 // Returns a field in which the two schemas break the mode, or none if they satisfy it.
 pub fn breaking_field(mode: Mode, older: Schema, newer: Schema) -> Name? {
-  claim (result is none) == satisfies(mode, older, newer)
+  claim (result is none) == satisfies_at_top(mode, older, newer)
   claim if result is some(name) { not field_keeps(mode, older.get(name), newer.get(name)) }
 
   if mode.is_backward and unreadable_field(newer, older) is some(name) { return name }
@@ -62,7 +64,7 @@ fn unreadable_field(reader: Schema, writer: Schema) -> Name? {
 
 // ## What compatibility means
 
-pub spec fn satisfies(mode: Mode, older: Schema, newer: Schema) -> Bool {
+pub spec fn satisfies_at_top(mode: Mode, older: Schema, newer: Schema) -> Bool {
   match mode {
     :unchecked => true
     :backward => reads(newer, older)
@@ -110,7 +112,7 @@ pub proof fn no_record_is_unreadable(
   name: Name,
   value: Value,
 ) {
-  require satisfies(mode, older, newer)
+  require satisfies_at_top(mode, older, newer)
 
   claim if mode is :backward | :full and may_write(older.get(name), value) {
     accepts(newer.get(name), value)
@@ -123,10 +125,10 @@ pub proof fn no_record_is_unreadable(
 
 // Compatibility carries over a version in between, apart from the fields that it lacks.
 pub proof fn schemas_chain(mode: Mode, first: Schema, second: Schema, third: Schema) {
-  require satisfies(mode, first, second) and satisfies(mode, second, third)
+  require satisfies_at_top(mode, first, second) and satisfies_at_top(mode, second, third)
   require every name, field in third {
     if first.has(name) { field_keeps(mode, first.get(name), field) }
   }
 
-  claim satisfies(mode, first, third)
+  claim satisfies_at_top(mode, first, third)
 }

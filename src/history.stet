@@ -1,8 +1,10 @@
 // Finds the versions in a subject's history that break a mode. Version n is at position n - 1, and
 // only the live ones count.
-import ./compatibility { Mode, breaking_field, field_keeps, satisfies }
+import ./compatibility { Mode }
+import ./nesting { FieldPath, breaking_path, breaks_at, satisfies }
 import ./one_pass { Clash }
-import ./schemas { Name, Number, Schema }
+import ./references { Catalog }
+import ./schemas { Number, Schema }
 
 // Global IDs count from 1.
 pub type Id = Int where it >= 1
@@ -10,12 +12,12 @@ pub type Id = Int where it >= 1
 pub data Version { id: Id, schema: Schema, is_live: Bool = true }
 
 // Two versions that break a mode, and a field in which they do.
-pub data Conflict { older: Number, newer: Number, field: Name }
+pub data Conflict { older: Number, newer: Number, path: FieldPath }
 
 // Looks for two live versions that break `mode`.
-pub fn conflict_under(versions: [Version], mode: Mode) -> Conflict? {
-  claim (result is none) == keeps(versions, mode)
-  claim if result is some(conflict) { is_real_under(versions, mode, conflict) }
+pub fn conflict_under(catalog: Catalog, versions: [Version], mode: Mode) -> Conflict? {
+  claim (result is none) == keeps(catalog, versions, mode)
+  claim if result is some(conflict) { is_real_under(catalog, versions, mode, conflict) }
 
   var live = List<Size>(), series = List<read Schema>()
   for at, version in versions {
@@ -24,25 +26,31 @@ pub fn conflict_under(versions: [Version], mode: Mode) -> Conflict? {
     series.push(version.schema)
   }
 
-  Clash { older, newer, field } = try one_pass.find_clash(series, mode)
-  Conflict { older: live[older] + 1, newer: live[newer] + 1, field }
+  Clash { older, newer, path } = try one_pass.find_clash(catalog, series, mode)
+  Conflict { older: live[older] + 1, newer: live[newer] + 1, path }
 }
 
 // Checks `schema`, as the version with this number, against all the live ones.
-pub fn conflict_with(versions: [Version], mode: Mode, number: Number, schema: Schema) -> Conflict? {
-  claim if result is none { admits(versions, mode, number, schema) }
+pub fn conflict_with(
+  catalog: Catalog,
+  versions: [Version],
+  mode: Mode,
+  number: Number,
+  schema: Schema,
+) -> Conflict? {
+  claim if result is none { admits(catalog, versions, mode, number, schema) }
   claim if result is some(conflict) and not has_live(versions, number) {
-    is_real_with(versions, mode, number, schema, conflict)
+    is_real_with(catalog, versions, mode, number, schema, conflict)
   }
 
   for at, other in versions {
     if not other.is_live { continue }
     if at + 1 < number {
-      if breaking_field(mode, other.schema, schema) is some(field) {
-        return Conflict { older: at + 1, newer: number, field }
+      if breaking_path(catalog, mode, other.schema, schema) is some(path) {
+        return Conflict { older: at + 1, newer: number, path }
       }
-    } else if breaking_field(mode, schema, other.schema) is some(field) {
-      return Conflict { older: number, newer: at + 1, field }
+    } else if breaking_path(catalog, mode, schema, other.schema) is some(path) {
+      return Conflict { older: number, newer: at + 1, path }
     }
   }
 
@@ -52,21 +60,27 @@ pub fn conflict_with(versions: [Version], mode: Mode, number: Number, schema: Sc
 // ## The terms of the claims
 
 // Every pair of live versions satisfies the mode.
-pub spec fn keeps(versions: [Version], mode: Mode) -> Bool {
+pub spec fn keeps(catalog: Catalog, versions: [Version], mode: Mode) -> Bool {
   every newer in 0..versions.size {
     every older in 0..newer {
       if versions[older].is_live and versions[newer].is_live {
-        satisfies(mode, versions[older].schema, versions[newer].schema)
+        satisfies(catalog, mode, versions[older].schema, versions[newer].schema)
       }
     }
   }
 }
 
 // Whether `schema` could be live with this number, beside the versions that are live now.
-pub spec fn admits(versions: [Version], mode: Mode, number: Int, schema: Schema) -> Bool {
+pub spec fn admits(
+  catalog: Catalog,
+  versions: [Version],
+  mode: Mode,
+  number: Int,
+  schema: Schema,
+) -> Bool {
   every at, other in versions {
-    (if other.is_live and at + 1 < number { satisfies(mode, other.schema, schema) })
-      and (if other.is_live and at + 1 > number { satisfies(mode, schema, other.schema) })
+    (if other.is_live and at + 1 < number { satisfies(catalog, mode, other.schema, schema) })
+      and (if other.is_live and at + 1 > number { satisfies(catalog, mode, schema, other.schema) })
   }
 }
 
@@ -74,34 +88,47 @@ spec fn has_live(versions: [Version], number: Int) -> Bool {
   1 <= number <= versions.size and versions[number - 1].is_live
 }
 
-spec fn breaks(mode: Mode, older: Schema, newer: Schema, field: Name) -> Bool {
-  not satisfies(mode, older, newer) and not field_keeps(mode, older.get(field), newer.get(field))
+spec fn breaks(
+  catalog: Catalog,
+  mode: Mode,
+  older: Schema,
+  newer: Schema,
+  path: FieldPath,
+) -> Bool {
+  not satisfies(catalog, mode, older, newer) and breaks_at(catalog, mode, older, newer, path)
 }
 
 // The conflict names two live versions, which do break the mode in that field.
-pub spec fn is_real_under(versions: [Version], mode: Mode, conflict: Conflict) -> Bool {
-  Conflict { older, newer, field } = conflict
+pub spec fn is_real_under(
+  catalog: Catalog,
+  versions: [Version],
+  mode: Mode,
+  conflict: Conflict,
+) -> Bool {
+  Conflict { older, newer, path } = conflict
   older < newer
     and has_live(versions, older)
     and has_live(versions, newer)
-    and breaks(mode, versions[older - 1].schema, versions[newer - 1].schema, field)
+    and breaks(catalog, mode, versions[older - 1].schema, versions[newer - 1].schema, path)
 }
 
 // The same, where one of the two is `schema` with this number.
 pub spec fn is_real_with(
+  catalog: Catalog,
   versions: [Version],
   mode: Mode,
   number: Int,
   schema: Schema,
   conflict: Conflict,
 ) -> Bool {
-  Conflict { older, newer, field } = conflict
+  Conflict { older, newer, path } = conflict
   if older >= newer { return false }
   if newer == number {
-    return has_live(versions, older) and breaks(mode, versions[older - 1].schema, schema, field)
+    return has_live(versions, older)
+      and breaks(catalog, mode, versions[older - 1].schema, schema, path)
   }
 
   older == number
     and has_live(versions, newer)
-    and breaks(mode, schema, versions[newer - 1].schema, field)
+    and breaks(catalog, mode, schema, versions[newer - 1].schema, path)
 }

@@ -330,6 +330,114 @@ test "an order with its parts is registered, and fetched unexpanded after a rest
   })
 }
 
+fn widen_a_list_and_add_a_record() {
+  converse("ann", [
+    ("REGISTER item sku:string qty:long", "OK 4 2 added"),
+    ("REGISTER orders id:long items:[item@2] tags:[bytes]? bill:address@1?", "OK 5 2 added"),
+    ("REGISTER orders id:long items:[item@1]", "ERR incompatible 2 3 items/qty"),
+    ("REGISTER orders id:long tags:[string]?", "ERR incompatible 2 3 tags"),
+  ])
+}
+
+fn swap_a_part_for_another_subjects() {
+  converse("ann", [
+    ("MODE address none", "OK none"),
+    ("REGISTER address city:string zip:string", "OK 6 2 added"),
+    ("REGISTER users home:address@1?", "OK 7 1 added"),
+    ("REGISTER users home:address@2?", "ERR incompatible 1 2 home/zip"),
+    ("REGISTER users home:[address@1]?", "ERR incompatible 1 2 home"),
+    ("REGISTER users home:bytes?", "ERR incompatible 1 2 home"),
+    ("REGISTER town city:string", "OK 8 1 added"),
+    ("REGISTER users home:town@1?", "OK 9 2 added"),
+  ])
+}
+
+fn bring_back_an_inner_field() {
+  converse("ann", [
+    ("REGISTER town city:string zip:string?", "OK 10 2 added"),
+    ("MODE users none", "OK none"),
+    ("REGISTER users home:town@2?", "OK 11 3 added"),
+    ("MODE users backward", "ERR incompatible 1 3 home/zip"),
+    ("DELETE users 1", "OK 7 1 deleted"),
+    ("MODE users backward", "OK backward"),
+    ("RESTORE users 1", "ERR incompatible 1 3 home/zip"),
+  ])
+}
+
+fn delete_and_restore_parts(ending: Ending) {
+  converse("ann", [
+    ("DELETE address 1", "ERR in_use orders 1"),
+    ("DELETE orders 1", "OK 3 1 deleted"),
+    ("DELETE address 1", "ERR in_use orders 2"),
+    ("DELETE item 1", "OK 2 1 deleted"),
+  ])
+
+  restart_after(ending)
+  converse("bo", [
+    ("DELETE item 2", "ERR in_use orders 2"),
+    ("RESTORE orders 1", "ERR deleted_reference item 1"),
+    (
+      "REGISTER orders id:long ship:address@1 items:[item@1] tags:[string]?",
+      "ERR deleted_reference item 1",
+    ),
+    ("REGISTER carts items:[item@1]", "ERR deleted_reference item 1"),
+    ("ID 2", "OK 2 1 deleted item sku:string qty:int"),
+    ("RESTORE item 1", "OK 2 1 restored"),
+    ("RESTORE orders 1", "OK 3 1 restored"),
+  ])
+}
+
+fn name_parts_of_parts() {
+  converse("bo", [
+    ("REGISTER batch next:batch@1?", "ERR missing_reference batch 1"),
+    ("REGISTER batch all:[orders@latest]", "ERR bad_field"),
+    ("REGISTER batch all:[orders@0]", "ERR bad_field"),
+    ("REGISTER batch all:[orders@2] from:address@1", "OK 12 1 added"),
+    ("REGISTER batch all:[orders@1]", "ERR incompatible 1 2 all/ship"),
+  ])
+}
+
+test "modes protect an order and its parts as they change" {
+  with_server(() => {
+    register_an_order()
+    widen_a_list_and_add_a_record()
+    swap_a_part_for_another_subjects()
+    bring_back_an_inner_field()
+    delete_and_restore_parts(each(Ending.all))
+    name_parts_of_parts()
+    reach_the_limits("bo", 13)
+  })
+}
+
+test "a record that's dropped and comes back is checked against the last one that was there" {
+  with_server(() => converse("ann", [
+    ("REGISTER narrow qty:int", "OK 1 1 added"),
+    ("REGISTER wide qty:long", "OK 2 1 added"),
+    ("REGISTER small items:[narrow@1]", "OK 3 1 added"),
+    ("REGISTER large items:[wide@1]", "OK 4 1 added"),
+    ("MODE orders none", "OK none"),
+    ("REGISTER orders id:int box:small@1?", "OK 5 1 added"),
+    ("REGISTER orders id:int", "OK 6 2 added"),
+    ("REGISTER orders id:int box:large@1?", "OK 7 3 added"),
+    ("MODE orders forward", "ERR incompatible 1 3 box/items/qty"),
+    ("MODE orders full", "ERR incompatible 1 3 box/items/qty"),
+    ("MODE orders backward", "OK backward"),
+    ("DELETE orders 3", "OK 7 3 deleted"),
+    ("MODE orders forward", "OK forward"),
+    ("RESTORE orders 3", "ERR incompatible 1 3 box/items/qty"),
+  ]))
+}
+
+test "references to different versions make different schemas, even if their fields are the same" {
+  with_server(() => converse("ann", [
+    ("REGISTER item qty:int", "OK 1 1 added"),
+    ("REGISTER twin qty:int", "OK 2 1 added"),
+    ("MODE orders full", "OK full"),
+    ("REGISTER orders one:item@1", "OK 3 1 added"),
+    ("REGISTER orders one:twin@1", "OK 4 2 added"),
+  ]))
+}
+
 test "a schema can only be registered or restored while all that it names is live" {
   with_server(() => converse("ann", [
     ("REGISTER node next:node@1?", "ERR missing_reference node 1"),

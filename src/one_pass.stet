@@ -1,32 +1,70 @@
 // Checks every pair in a series of schemas, oldest first, without comparing each pair. A full
 // subject has half a million pairs.
-import ./compatibility { Mode, breaking_field, field_keeps, satisfies }
+import ./compatibility { Mode, breaking_field, field_keeps, satisfies_at_top }
+import ./nesting { FieldPath, breaks_at, satisfies }
+import ./references { Catalog, follow, inner }
 import ./schemas { Name, Schema }
 
 // The positions of two schemas that break a mode, and a field in which they do.
-pub data Clash { older: Size, newer: Size, field: Name }
+pub data Clash { older: Size, newer: Size, path: FieldPath }
+
+// The records that the schemas hold in one field are a series too, which is checked in the same
+// way. So each field at each depth is visited a few times for each schema that has it.
+pub fn find_clash(catalog: Catalog, series: [read Schema], mode: Mode) -> Clash? {
+  claim if result is none { keeps(catalog, series, mode) }
+  claim if result is some(clash) { is_real(catalog, series, mode, clash) }
+
+  if mode is :unchecked or series.size < 2 { return none }
+  if clash_at_top(series, mode) is some(clash) { return clash }
+  for name, holders in record_holders(series) {
+    held = holders.map(at => record_in(catalog, series[at], name))
+    Clash { older, newer, path } = find_clash(catalog, held, mode) else continue
+    return Clash { older: holders[older], newer: holders[newer], path: [name] + path }
+  }
+
+  none
+}
+
+// For the name of each field, the positions of the schemas that hold a record in it.
+fn record_holders(series: [read Schema]) -> Map<read Name, List<Size>> {
+  var holders = Map<read Name, List<Size>>()
+  for at, schema in series {
+    for name, field in schema {
+      if field.holds is :record(_) { holders.get_or_insert(name, []).push(at) }
+    }
+  }
+
+  holders
+}
+
+fn record_in(catalog: Catalog, schema: Schema, name: Name) -> read Schema {
+  from catalog
+
+  some(:record(named)) = schema.get(name)?.holds else panic("only its holders are asked")
+  follow(catalog, named).schema
+}
 
 // If a field keeps the mode from one schema to a second, and from that to a third, then it does
 // from the first to the third. The exception is a field that the second lacks, so each field is
 // also compared with the last schema that had it.
-pub fn find_clash(series: [read Schema], mode: Mode) -> Clash? {
-  claim if result is none { keeps_below(series, mode, series.size) }
-  claim if result is some(clash) { is_real(series, mode, clash) }
+fn clash_at_top(series: [read Schema], mode: Mode) -> Clash? {
+  claim if result is none { top_keeps_below(series, mode, series.size) }
+  claim if result is some(clash) { is_real_at_top(series, mode, clash) }
 
   var last_seen = Map<Str, Size>()
   for at, schema in series {
     // The schemas so far keep the mode among themselves.
-    invariant keeps_below(series, mode, at)
+    invariant top_keeps_below(series, mode, at)
 
     // `last_seen` has the last one with each field.
     invariant is_last_seen(series, at, last_seen)
 
     if at > 0 and breaking_field(mode, series[at - 1], schema) is some(field) {
-      return Clash { older: at - 1, newer: at, field }
+      return Clash { older: at - 1, newer: at, path: [field] }
     }
 
     if clash_with_last_seen(series, mode, at, last_seen) is some(clash) { return clash }
-    prove every older in 0..at { satisfies(mode, series[older], schema) } by {
+    prove every older in 0..at { satisfies_at_top(mode, series[older], schema) } by {
       older_ones_follow(series, mode, at, last_seen, older)
     }
 
@@ -45,12 +83,12 @@ fn clash_with_last_seen(
   proved require at < series.size and is_last_seen(series, at, last_seen)
 
   claim if result is none { keeps_last_seen(series, mode, at, last_seen) }
-  claim if result is some(clash) { is_real(series, mode, clash) }
+  claim if result is some(clash) { is_real_at_top(series, mode, clash) }
 
   for name, field in series[at] {
     seen = last_seen.get(name) else continue
     if not field_keeps(mode, series[seen].get(name), field) {
-      return Clash { older: seen, newer: at, field: name }
+      return Clash { older: seen, newer: at, path: [name] }
     }
   }
 
@@ -69,15 +107,27 @@ fn note_fields(edit last_seen: Map<Str, Size>, schema: Schema, at: Size) {
 
 // ## The terms of the claims
 
-spec fn keeps_below(series: [read Schema], mode: Mode, end: Int) -> Bool {
-  every newer in 0..min(end, series.size) {
-    every older in 0..newer { satisfies(mode, series[older], series[newer]) }
+pub spec fn keeps(catalog: Catalog, series: [read Schema], mode: Mode) -> Bool {
+  every newer in 0..series.size {
+    every older in 0..newer { satisfies(catalog, mode, series[older], series[newer]) }
   }
 }
 
-spec fn is_real(series: [read Schema], mode: Mode, clash: Clash) -> Bool {
-  Clash { older, newer, field } = clash
+pub spec fn is_real(catalog: Catalog, series: [read Schema], mode: Mode, clash: Clash) -> Bool {
+  Clash { older, newer, path } = clash
+  older < newer < series.size and breaks_at(catalog, mode, series[older], series[newer], path)
+}
+
+spec fn top_keeps_below(series: [read Schema], mode: Mode, end: Int) -> Bool {
+  every newer in 0..min(end, series.size) {
+    every older in 0..newer { satisfies_at_top(mode, series[older], series[newer]) }
+  }
+}
+
+spec fn is_real_at_top(series: [read Schema], mode: Mode, clash: Clash) -> Bool {
+  Clash { older, newer, path } = clash
   older < newer < series.size
+    and path is [field]
     and not field_keeps(mode, series[older].get(field), series[newer].get(field))
 }
 
@@ -112,11 +162,11 @@ proof fn older_ones_follow(
   last_seen: Map<Str, Size>,
   older: Int,
 ) {
-  require 0 <= older < at < series.size and keeps_below(series, mode, at)
+  require 0 <= older < at < series.size and top_keeps_below(series, mode, at)
   require is_last_seen(series, at, last_seen) and keeps_last_seen(series, mode, at, last_seen)
-  require satisfies(mode, series[at - 1], series[at])
+  require satisfies_at_top(mode, series[at - 1], series[at])
 
-  claim satisfies(mode, series[older], series[at])
+  claim satisfies_at_top(mode, series[older], series[at])
 
   if older < at - 1 {
     compatibility.schemas_chain(mode, series[older], series[at - 1], series[at])

@@ -70,7 +70,8 @@ fn format_refusal(refusal: Refusal) -> Text {
   match refusal {
     :missing => "missing"
     :deleted => "deleted"
-    :incompatible(Conflict { older, newer, field }) => "incompatible {older} {newer} {field}"
+    :incompatible(Conflict { older, newer, path }) =>
+      "incompatible {older} {newer} {path.join("/")}"
     :too_many_versions => "too_many_versions"
     :too_large(excess) => excess.name
     :missing_reference(named) => "missing_reference {named.subject} {named.number}"

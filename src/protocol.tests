@@ -20,8 +20,8 @@ test "a reply has the ID and the numbers of its answer" (id: Id, number: Number,
   expect format_answer(:found(Found { subject: name, number, version }))
     == "OK {id} {number} deleted {name} {name}:int?"
 
-  expect format_answer(:refused(:incompatible(Conflict { older: id, newer: number, field: name })))
-    == "ERR incompatible {id} {number} {name}"
+  conflict = Conflict { older: id, newer: number, path: [name] }
+  expect format_answer(:refused(:incompatible(conflict))) == "ERR incompatible {id} {number} {name}"
 }
 
 test "a name has only ASCII letters, digits, `_`, `-` and `.`" {

@@ -103,7 +103,8 @@ pub fn Registry.would_grow(self, entry: Entry) -> Bool {
 pub fn Registry.apply(edit self, take entry: Entry) {
   require @fits(entry)
 
-  claim if (old self).is_sound() and (old self).subject(entry.subject).is_safe(entry.change) {
+  claim if (old self).is_sound()
+      and (old self).subject(entry.subject).is_safe(old @subjects, entry.change) {
     @is_sound()
   }
 
@@ -124,7 +125,7 @@ pub fn Registry.apply(edit self, take entry: Entry) {
 // ## The terms of the claims
 
 pub spec fn Registry.is_sound(self) -> Bool {
-  every _, subject in @subjects { subject.is_sound() }
+  every _, subject in @subjects { subject.is_sound(@subjects) }
 }
 
 pub spec fn Registry.id_count(self) -> Int { @places.size }

@@ -90,3 +90,8 @@ pub fn format_reference(reference: Reference) -> Text { "{reference.subject}@{re
 pub spec fn names(schema: Schema, reference: Reference) -> Bool {
   any _, field in schema { field.holds is :record(named) and named == reference }
 }
+
+// The field is there, and holds a record or a list of them.
+pub spec fn has_record(schema: Schema, name: Name) -> Bool {
+  schema.get(name) is some(field) and field.holds is :record(_)
+}

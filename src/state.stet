@@ -87,13 +87,13 @@ pub fn State.submit(edit self, subject: Name, request: Request) -> Answer {
   }
 
   // **Rule 3.** A schema that the subject already has gets that version's ID and number.
-  claim if was.is_sound() and result is :accepted(receipt) {
+  claim if was.has_no_repeats() and result is :accepted(receipt) {
     was.reuses_known_schema(request, receipt)
   }
 
   // Asking for what's already so, as by registering a live schema again or repeating a request that
   // was accepted, always succeeds and changes nothing.
-  claim if was.is_sound() and was.is_as_asked(request) {
+  claim if was.has_no_repeats() and was.is_as_asked(request) {
     result is :accepted(_) and identical(@registry, old @registry)
   }
 

@@ -68,7 +68,7 @@ fn Subject.number_of(self, schema: Schema) -> Number? {
     number <= @versions.size and @versions[number - 1].schema == schema
   }
 
-  claim if @is_sound() {
+  claim if @has_no_repeats() {
     every at, version in @versions {
       if version.schema == schema { result == at + 1 }
     }
@@ -85,7 +85,9 @@ fn Subject.number_of(self, schema: Schema) -> Number? {
 }
 
 pub fn Subject.decide(self, catalog: Catalog, request: Request, next_id: Id) -> Decision {
-  claim if succeeds and result.change is some(change) { @fits(change) and @is_safe(change) }
+  claim if succeeds and result.change is some(change) {
+    @fits(change) and @is_safe(catalog, change)
+  }
 
   // **Rule 2.** Each refusal is for a true reason.
   claim if fails refusal { @is_true_reason(catalog, request, refusal) }
@@ -100,12 +102,12 @@ pub fn Subject.decide(self, catalog: Catalog, request: Request, next_id: Id) -> 
       and if @versions[number - 1].is_live { succeeds and result.change is none }
   }
 
-  claim if @is_sound() and succeeds { @reuses_known_schema(request, result.receipt) }
-  claim if @is_sound() and @is_as_asked(request) { succeeds and result.change is none }
+  claim if @has_no_repeats() and succeeds { @reuses_known_schema(request, result.receipt) }
+  claim if @has_no_repeats() and @is_as_asked(request) { succeeds and result.change is none }
 
   match request {
     :register(schema) => @decide_register(catalog, schema, next_id)
-    :set_mode(mode) => @decide_mode(mode)
+    :set_mode(mode) => @decide_mode(catalog, mode)
     :delete(number) => @decide_delete(number)
     :restore(number) => @decide_restore(catalog, number)
   }
@@ -122,7 +124,7 @@ fn Subject.decide_register(self, catalog: Catalog, schema: Schema, id: Id) -> De
   }
 
   number = @versions.size + 1
-  if history.conflict_with(@versions, @mode, number, schema) is some(conflict) {
+  if history.conflict_with(catalog, @versions, @mode, number, schema) is some(conflict) {
     fail Refusal.incompatible(conflict)
   }
 
@@ -147,7 +149,7 @@ fn Subject.decide_restore(self, catalog: Catalog, number: Number) -> Decision {
   }
 
   check_references(catalog, version.schema)
-  if history.conflict_with(@versions, @mode, number, version.schema) is some(conflict) {
+  if history.conflict_with(catalog, @versions, @mode, number, version.schema) is some(conflict) {
     fail Refusal.incompatible(conflict)
   }
 
@@ -163,10 +165,10 @@ fn check_references(catalog: Catalog, schema: Schema) {
 
 // Going from backward to forward loosens one way and tightens the other, so every change is
 // checked.
-fn Subject.decide_mode(self, mode: Mode) -> Decision {
+fn Subject.decide_mode(self, catalog: Catalog, mode: Mode) -> Decision {
   receipt: Receipt = :mode(mode, @mode)
   if mode == @mode { return Decision { receipt } }
-  if history.conflict_under(@versions, mode) is some(conflict) {
+  if history.conflict_under(catalog, @versions, mode) is some(conflict) {
     fail Refusal.incompatible(conflict)
   }
 
@@ -185,7 +187,10 @@ pub fn Subject.fits(self, change: Change) -> Bool {
 pub fn Subject.apply(edit self, take change: Change) {
   require @fits(change)
 
-  claim if (old self).is_sound() and (old self).is_safe(change) { @is_sound() }
+  claim every catalog: Catalog {
+    if (old self).is_sound(catalog) and (old self).is_safe(catalog, change) { @is_sound(catalog) }
+  }
+
   claim @is_result_of(old self, change)
 
   match take change {
@@ -199,8 +204,12 @@ pub fn Subject.apply(edit self, take change: Change) {
 // ## The terms of the claims
 
 // Every pair of live versions satisfies the mode, and no schema is there twice.
-pub spec fn Subject.is_sound(self) -> Bool {
-  history.keeps(@versions, @mode) and every newer in 0..@versions.size {
+pub spec fn Subject.is_sound(self, catalog: Catalog) -> Bool {
+  history.keeps(catalog, @versions, @mode) and @has_no_repeats()
+}
+
+pub spec fn Subject.has_no_repeats(self) -> Bool {
+  every newer in 0..@versions.size {
     every older in 0..newer { @versions[older].schema != @versions[newer].schema }
   }
 }
@@ -209,13 +218,14 @@ pub spec fn Subject.has(self, schema: Schema) -> Bool {
   any version in @versions { version.schema == schema }
 }
 
-pub spec fn Subject.is_safe(self, change: Change) -> Bool {
+pub spec fn Subject.is_safe(self, catalog: Catalog, change: Change) -> Bool {
   match change {
-    :add(number, _, schema) => not @has(schema) and history.admits(@versions, @mode, number, schema)
-    :set_mode(mode) => history.keeps(@versions, mode)
+    :add(number, _, schema) =>
+      not @has(schema) and history.admits(catalog, @versions, @mode, number, schema)
+    :set_mode(mode) => history.keeps(catalog, @versions, mode)
     :delete(_) => true
     :restore(number) => number <= @versions.size
-      and history.admits(@versions, @mode, number, @versions[number - 1].schema)
+      and history.admits(catalog, @versions, @mode, number, @versions[number - 1].schema)
   }
 }
 
@@ -227,7 +237,7 @@ pub spec fn Subject.is_true_reason(
 ) -> Bool {
   opaque
   match refusal {
-    :incompatible(conflict) => @is_real(request, conflict)
+    :incompatible(conflict) => @is_real(catalog, request, conflict)
     :missing => request is :delete(number) | :restore(number) and number > @versions.size
     :too_many_versions =>
       request is :register(schema) and not @has(schema) and @versions.size >= 1_000
@@ -276,21 +286,33 @@ pub spec fn Subject.is_as_asked(self, request: Request) -> Bool {
 }
 
 // The two versions that the conflict names would break the mode, if the request were granted.
-spec fn Subject.is_real(self, request: Request, conflict: Conflict) -> Bool {
+spec fn Subject.is_real(self, catalog: Catalog, request: Request, conflict: Conflict) -> Bool {
   match request {
     :register(schema) => match @number_of(schema) {
-      some(number) => @is_real_if_restored(number, conflict)
-      none => history.is_real_with(@versions, @mode, @versions.size + 1, schema, conflict)
+      some(number) => @is_real_if_restored(catalog, number, conflict)
+      none => history.is_real_with(catalog, @versions, @mode, @versions.size + 1, schema, conflict)
     }
-    :set_mode(mode) => history.is_real_under(@versions, mode, conflict)
+    :set_mode(mode) => history.is_real_under(catalog, @versions, mode, conflict)
     :delete(_) => false
-    :restore(number) => @is_real_if_restored(number, conflict)
+    :restore(number) => @is_real_if_restored(catalog, number, conflict)
   }
 }
 
-spec fn Subject.is_real_if_restored(self, number: Number, conflict: Conflict) -> Bool {
+spec fn Subject.is_real_if_restored(
+  self,
+  catalog: Catalog,
+  number: Number,
+  conflict: Conflict,
+) -> Bool {
   number <= @versions.size
-    and history.is_real_with(@versions, @mode, number, @versions[number - 1].schema, conflict)
+    and history.is_real_with(
+      catalog,
+      @versions,
+      @mode,
+      number,
+      @versions[number - 1].schema,
+      conflict,
+    )
 }
 
 // Things are as the request asked, and as the receipt says.
