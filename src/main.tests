@@ -183,6 +183,9 @@ test "a command with bad arguments is told why, and the connection stays open" {
     ("GET orders 0", "ERR bad_number"),
     ("ID -1", "ERR bad_number"),
     ("ID 9223372036854775808", "ERR bad_number"),
+    ("REFS", "ERR bad_arguments"),
+    ("REFS 1 2", "ERR bad_arguments"),
+    ("REFS 0", "ERR bad_number"),
     ("MODE", "ERR bad_arguments"),
     ("MODE orders strict", "ERR bad_mode"),
     ("DELETE orders", "ERR bad_arguments"),
@@ -234,6 +237,7 @@ test "each registration, refusal and mode change is logged with its subject and 
       "REGISTER orders id:int",
       "REGISTER orders id:bool",
       "GET orders 1",
+      "REFS 1",
       "MODE orders none",
       "REGISTER orders id:bool",
       "MODE orders full",
@@ -318,6 +322,9 @@ fn register_an_order() {
     ("REGISTER orders id:long ship:address@1 items:[item@1] tags:[string]?", "OK 3 1 added"),
     ("REGISTER orders tags:[string]? items:[item@01] ship:address@1 id:long", "OK 3 1 unchanged"),
     ("GET orders 1", "OK 3 1 live orders id:long ship:address@1 items:[item@1] tags:[string]?"),
+    ("REFS 3", "OK 1=address@1 2=item@1"),
+    ("REFS 1", "OK"),
+    ("REFS 4", "ERR missing"),
   ])
 }
 
@@ -381,6 +388,7 @@ fn delete_and_restore_parts(ending: Ending) {
       "ERR deleted_reference item 1",
     ),
     ("REGISTER carts items:[item@1]", "ERR deleted_reference item 1"),
+    ("REFS 3", "OK 1=address@1 2=item@1"),
     ("ID 2", "OK 2 1 deleted item sku:string qty:int"),
     ("RESTORE item 1", "OK 2 1 restored"),
     ("RESTORE orders 1", "OK 3 1 restored"),
@@ -393,6 +401,7 @@ fn name_parts_of_parts() {
     ("REGISTER batch all:[orders@latest]", "ERR bad_field"),
     ("REGISTER batch all:[orders@0]", "ERR bad_field"),
     ("REGISTER batch all:[orders@2] from:address@1", "OK 12 1 added"),
+    ("REFS 12", "OK 1=address@1 4=item@2 5=orders@2"),
     ("REGISTER batch all:[orders@1]", "ERR incompatible 1 2 all/ship"),
   ])
 }
@@ -780,6 +789,7 @@ test "nobody is shown an ID that isn't on disk yet" {
     set_disk_fault(:error)
     expect send("ann", "REGISTER orders id:long") == "ERR unconfirmed"
     expect send("bo", "ID 2") == "ERR unconfirmed"
+    expect send("bo", "REFS 2") == "ERR unconfirmed"
     expect send("bo", "REGISTER orders id:long") == "ERR unconfirmed"
 
     set_disk_fault(:ok)

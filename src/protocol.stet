@@ -1,6 +1,6 @@
 // The wire protocol, which README.md describes. A request is one line, and so is its reply.
 import ./compatibility { Mode }
-import ./history { Conflict }
+import ./history { Conflict, Id }
 import ./registry { Found, Query }
 import ./schemas { Name, Number }
 import ./state { Answer }
@@ -8,7 +8,11 @@ import ./subjects { Refusal, Request }
 
 pub const max_line_size = 256 << 10  // This has room for the largest schema.
 
-pub type Command = submit(subject: Name, request: Request) | find(Query) | get_mode(subject: Name)
+pub type Command =
+  | submit(subject: Name, request: Request)
+  | find(Query)
+  | list_parts(Id)
+  | get_mode(subject: Name)
 
 pub type BadLine =
   | line_too_long
@@ -27,6 +31,7 @@ pub fn parse(line: [u8]) -> Command {
     ["GET", subject, "latest"] => :find(:latest(parse_subject(subject)))
     ["GET", subject, number] => :find(:by_number(parse_subject(subject), parse_number(number)))
     ["ID", id] => :find(:by_id(parse_number(id)))
+    ["REFS", id] => :list_parts(parse_number(id))
     ["MODE", subject] => :get_mode(parse_subject(subject))
     ["MODE", subject, mode] => :submit(parse_subject(subject), :set_mode(parse_mode(mode)))
     ["DELETE", subject, number] => :submit(parse_subject(subject), :delete(parse_number(number)))
@@ -37,7 +42,7 @@ pub fn parse(line: [u8]) -> Command {
 }
 
 pub fn begins_with_command(line: [u8]) -> Bool {
-  line.words().first() is some("REGISTER" | "GET" | "ID" | "MODE" | "DELETE" | "RESTORE")
+  line.words().first() is some("REGISTER" | "GET" | "ID" | "REFS" | "MODE" | "DELETE" | "RESTORE")
 }
 
 fn parse_subject(word: Str) -> Name { Name.of(word) else fail BadLine.bad_subject }
@@ -60,6 +65,8 @@ pub fn format_answer(answer: Answer) -> Text {
       status = if version.is_live { "live" } else { "deleted" }
       "OK {version.id} {number} {status} {subject} {schemas.format(version.schema)}"
     }
+    :parts(parts) =>
+      "OK" + parts.map(each => " {each.id}={schemas.format_reference(each.reference)}").join("")
     :refused(refusal) => "ERR {format_refusal(refusal)}"
     :not_saved => "ERR not_saved"
     :unconfirmed => "ERR unconfirmed"

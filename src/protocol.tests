@@ -7,6 +7,7 @@ test "a request is read with the subject and the number that it has" (
   expect parse("GET {subject} {number}") == :find(:by_number(subject, number))
   expect parse("GET {subject} latest") == :find(:latest(subject))
   expect parse("ID {number}") == :find(:by_id(number))
+  expect parse("REFS {number}") == :list_parts(number)
   expect parse("DELETE {subject} {number}") == :submit(subject, :delete(number))
   expect parse("RESTORE {subject} {number}") == :submit(subject, :restore(number))
   expect parse("MODE {subject}") == :get_mode(subject)

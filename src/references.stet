@@ -1,5 +1,5 @@
 // Follows the references in a schema. A reference may lead to any subject, so this sees them all.
-import ./history { Version }
+import ./history { Id, Version }
 import ./schemas { Field, Name, Reference, Schema, max_fields }
 import ./subjects { Subject }
 
@@ -34,6 +34,27 @@ pub fn first_dangling(catalog: Catalog, schema: Schema) -> Reference? {
   }
 
   none
+}
+
+pub data Part { id: Id, reference: Reference }
+
+// Every version that a stored schema reaches at any depth, once each, in order of ID.
+pub fn parts_of(catalog: Catalog, schema: Schema) -> List<Part> {
+  var parts = List<Part>()
+  add_parts(edit parts, catalog, schema)
+  parts.sort_by(found => found.id)
+  parts.dedup()
+  parts
+}
+
+// A version is added each time that it's named, which the limit on fields keeps cheap.
+fn add_parts(edit parts: List<Part>, catalog: Catalog, schema: Schema) {
+  for _, field in schema {
+    :record(named) = field.holds else continue
+    version = follow(catalog, named)
+    parts.push(Part { id: version.id, reference: named })
+    add_parts(edit parts, catalog, version.schema)
+  }
 }
 
 pub type Excess = too_many_fields | too_deep

@@ -5,12 +5,14 @@ import bytes
 import server/config
 import server/wal
 import ./compatibility { Mode }
+import ./history { Id }
 import ./journal
+import ./references { Part }
 import ./registry { Entry, Found, Query, Registry }
 import ./schemas { Name }
 import ./subjects { Receipt, Refusal, Request }
 
-pub shared port Shared = State { submit, find, mode, version_concerned }
+pub shared port Shared = State { submit, find, parts_of, mode, version_concerned }
 
 pub type State {
   registry: Registry,
@@ -33,6 +35,7 @@ pub fn State.new() -> State {
 pub type Answer =
   | accepted(Receipt)
   | found(Found)
+  | parts(List<Part>)
   | mode(Mode)
   | refused(Refusal)
   | not_saved    // There's no memory for the change, or the journal refused it. Nothing was done.
@@ -83,7 +86,7 @@ pub fn State.submit(edit self, subject: Name, request: Request) -> Answer {
     :not_saved => wal.write failed _
       or (config.has_memory_for_growth returned false
         and (old @registry).lacks_place_for(subject, request))
-    :found(_) | :mode(_) | :unconfirmed => false
+    :found(_) | :parts(_) | :mode(_) | :unconfirmed => false
   }
 
   // **Rule 3.** A schema that the subject already has gets that version's ID and number.
@@ -143,6 +146,13 @@ pub fn State.find(self, query: Query) -> Answer {
   }
 
   :found(@registry.find(query) catch refusal { return :refused(refusal) })
+}
+
+pub fn State.parts_of(self, id: Id) -> Answer {
+  claim if id <= @registry.id_count() { result is :parts(_) } else { result is :refused(:missing) }
+
+  found = @registry.find(:by_id(id)) catch refusal { return :refused(refusal) }
+  :parts(references.parts_of(@registry.subjects, found.version.schema))
 }
 
 pub fn State.mode(self, subject: Name) -> Answer {

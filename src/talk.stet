@@ -87,7 +87,11 @@ fn run(command: Command) -> Answer {
   }
 
   claim before wal.last_seq() { has_asked() }
-  claim Shared.submit.calls.size + Shared.find.calls.size + Shared.mode.calls.size <= 1
+  claim Shared.submit.calls.size
+      + Shared.find.calls.size
+      + Shared.parts_of.calls.size
+      + Shared.mode.calls.size
+    <= 1
 
   // The client gets the registry's own answer to this very command, unless the wait fails.
   claim (result is :unconfirmed and wal.wait_synced returned false) or match command {
@@ -96,6 +100,9 @@ fn run(command: Command) -> Answer {
     }
     :find(query) => any Shared.find(asked) returned answer {
       asked == query and identical(answer, result)
+    }
+    :list_parts(id) => any Shared.parts_of(asked) returned answer {
+      asked == id and identical(answer, result)
     }
     :get_mode(subject) => any Shared.mode(name) returned answer {
       name == subject and identical(answer, result)
@@ -115,12 +122,16 @@ fn run(command: Command) -> Answer {
       answer
     }
     :find(query) => once_on_disk(Shared.find(query))
+    :list_parts(id) => once_on_disk(Shared.parts_of(id))
     :get_mode(subject) => once_on_disk(Shared.mode(subject))
   }
 }
 
 spec fn has_asked() -> Bool {
-  Shared.submit returned _ or Shared.find returned _ or Shared.mode returned _
+  Shared.submit returned _
+    or Shared.find returned _
+    or Shared.parts_of returned _
+    or Shared.mode returned _
 }
 
 // Even a fetch or a refusal waits, since it may rest on another client's change that isn't on disk
