@@ -7,7 +7,7 @@ import server/scenarios {
   main_host, read_file, run_command, checkpoint, close, kill, power_loss, send_sigterm,
   set_disk_fault, start, wait, write_bytes, write_bytes_until,
 }
-import ./model { Model, Shape, Step, Topic, without_conflict }
+import ./model { Link, Model, Shape, Step, Topic, without_conflict }
 
 with scenarios
 
@@ -292,7 +292,7 @@ fn with_flaw(line: Str, flaw: Flaw) -> List<u8> {
 test "however a change is written and answered, it's logged once, with its subject" (steps: Steps) {
   with_server(() => {
     for at, step in crowded(steps) {
-      if step is :get(_, _) | :latest(_) | :get_mode(_) | :by_id(_) { continue }
+      if step is :get(_, _) | :latest(_) | :get_mode(_) | :by_id(_) | :refs(_) { continue }
       since = checkpoint()
       line = step.line()
       reply = write_bytes("client-{at}", with_flaw(line, sim.one_of(Flaw.all)), 1s)
@@ -1138,6 +1138,49 @@ test "a long history agrees with the model in full, before and after each restar
   })
 }
 
+// Most schemas name a version, and few break a mode in their own fields, so that it comes down to
+// what's inside.
+fn random_nested_step(highest: Int) -> Step {
+  topic = sim.one_of(Topic.all)
+  number = model.Ordinal(1 + Sim.below(highest))
+  match Sim.below(12) {
+    0..=5 => {
+      link = Link {
+        topic: sim.one_of(Topic.all),
+        number,
+        is_list: Sim.below(8) == 0,
+        is_optional: Sim.below(8) > 0,
+      }
+
+      a = sim.one_of([model.Slot.absent, :absent, :maybe_int, :maybe_long])
+      :register(topic, Shape { a, b: :absent, c: if Sim.below(4) > 0 { link } else { none } })
+    }
+    6 => :set_mode(topic, sim.one_of(model.Level.all))
+    7..=9 => :delete(topic, number)
+    10 => :restore(topic, number)
+    else => :refs(number)
+  }
+}
+
+test "records inside records agree with the model in full, before and after each restart" (
+  levels: (model.Level, model.Level),
+  ending: Ending,
+) {
+  with_server(() => {
+    var expected = Model {}
+    expect_agreement("opener", edit expected, [
+      :set_mode(:orders, levels.0),
+      :set_mode(:users, levels.1),
+    ])
+    for round in 0..2 {
+      steps = List.filled_by(60, at => random_nested_step(2 + (60 * round + at) / 12))
+      expect_agreement("writer-{round}", edit expected, steps)
+      restart_after(ending)
+      expect_agreement("auditor-{round}", edit expected, expected.audit())
+    }
+  })
+}
+
 // ## Clients that act at once
 
 type Turn = Call<Step, Text>
@@ -1228,5 +1271,43 @@ test "whatever fails, a replay keeps all that racing clients were told" {
     closed = take_turns("closer", [:register(:orders, narrow), :set_mode(:users, :off)])
     expect_all_answered([opened, closed])
     expect_one_order_after_replay([opened, closed] + raced)
+  })
+}
+
+const whole = Shape { a: :absent, b: :absent, c: Link { topic: :users, number: 1 } }
+
+test "clients that name, delete and restore the same parts match some order of the same calls" {
+  with_server(() => {
+    opened = take_turns("opener", [
+      :register(:users, narrow),
+      :register(:orders, whole),
+      :delete(:orders, 1),
+    ])
+    history = [opened] + simulate(only: [], () => take_turns_at_once([
+      [:restore(:orders, 1), :delete(:orders, 1)],
+      [:delete(:users, 1), :restore(:users, 1)],
+      [:register(:orders, Shape { ..whole, a: :maybe_int }), :refs(3)],
+      [:register(:orders, whole), :delete(:users, 1)],
+    ]))
+    expect_all_answered(history)
+    expect_one_order_after_replay(history)
+  })
+}
+
+test "whatever fails while a part is named and deleted, no live version names a deleted one" {
+  with_server(() => {
+    opened = take_turns("opener", [:register(:users, narrow)])
+    raced = simulate(() => take_turns_at_once([
+      [:register(:orders, whole), :delete(:orders, 1)],
+      [:delete(:users, 1), :delete(:users, 1)],
+    ]))
+
+    wait(1m)
+    closed =
+      take_turns("closer", [:set_mode(:users, :off), :restore(:orders, 1), :delete(:users, 1)])
+    expect_all_answered([opened, closed])
+    expect_one_order_after_replay([opened, closed] + raced)
+    expect not send("ann", "GET orders 1").starts_with("OK")
+      or send("ann", "GET users 1").starts_with("OK")
   })
 }
