@@ -18,6 +18,8 @@ pub fn breaking_path(catalog: Catalog, mode: Mode, older: Schema, newer: Schema)
     :record(now) = field.holds else continue
     before = older.get(name) else continue
     :record(was) = before.holds else continue
+
+    // allow(may-not-terminate): a schema only names earlier versions, and is at most 10 deep.
     below = breaking_path(catalog, mode, follow(catalog, was).schema, follow(catalog, now).schema)
     if below is some(path) { return [name] + path }
   }

@@ -18,6 +18,8 @@ pub fn find_clash(catalog: Catalog, series: [read Schema], mode: Mode) -> Clash?
   if clash_at_top(series, mode) is some(clash) { return clash }
   for name, holders in record_holders(series) {
     held = holders.map(at => record_in(catalog, series[at], name))
+
+    // allow(may-not-terminate): a schema only names earlier versions, and is at most 10 deep.
     Clash { older, newer, path } = find_clash(catalog, held, mode) else continue
     return Clash { older: holders[older], newer: holders[newer], path: [name] + path }
   }

@@ -53,6 +53,8 @@ fn add_parts(edit parts: List<Part>, catalog: Catalog, schema: Schema) {
     :record(named) = field.holds else continue
     version = follow(catalog, named)
     parts.push(Part { id: version.id, reference: named })
+
+    // allow(may-not-terminate): a schema only names earlier versions, and is at most 10 deep.
     add_parts(edit parts, catalog, version.schema)
   }
 }

@@ -1,0 +1,98 @@
+// Runs each command on subjects of 1,000 versions that are as full of references as the limits
+// allow, with names of 128 bytes. In one, each version has 100 chains that are 10 deep, and no two
+// neighbors name the same chain in a field. In the other, each has 500 references, in fields that
+// it shares with just one other version.
+import exec
+import net
+import ./support/server
+
+const chain_count = 101
+
+fn long_name(prefix: Str, number: Int) -> Text { "{prefix}{number}".pad_start(128, '_') }
+
+fn link(chain: Int, level: Int) -> Text { long_name("link-", 10 * chain + level) }
+
+// Only the last field makes a version differ from the others, so no comparison ends early.
+fn deep_schema(version: Int) -> Text {
+  List
+    .filled_by(100, at => {
+      name = long_name("f", if at < 99 { at } else { 100 + version })
+      "{name}:[{link((version + at) % chain_count, 9)}@1]?"
+    })
+    .join(" ")
+}
+
+fn broad_schema(version: Int) -> Text {
+  List
+    .filled_by(500, at => {
+      "{long_name("f", 500 * (version / 2) + at)}:{link((version + at) % chain_count, 1)}@1?"
+    })
+    .join(" ")
+}
+
+fn expect_prompt_replies(socket: net.Conn, turns: [(Text, Text)]) {
+  for (request, reply) in turns {
+    began = Clock.monotonic()
+    server.expect_reply(socket, request, reply)
+    elapsed = Clock.monotonic() - began
+    Log.line("{request.first_bytes(14)} took {elapsed}")
+    if elapsed > 2s { panic("other clients were held up for too long") }
+  }
+}
+
+// A chain's IDs are 9 * chain + 1 to 9 * chain + 9, from the inside out.
+fn register_chains(socket: net.Conn) {
+  for chain in 0..chain_count {
+    for level in 1..=9 {
+      holds = if level == 1 { "int" } else { "{link(chain, level - 1)}@1" }
+      server.expect_reply(
+        socket,
+        "REGISTER {link(chain, level)} {long_name("inner", 0)}:{holds}",
+        "OK {9 * chain + level} 1 added",
+      )
+    }
+  }
+}
+
+// `before` is the number of IDs that have been given out.
+fn fill(socket: net.Conn, subject: Str, before: Int, schema: fn(Int) -> Text) {
+  server.expect_reply(socket, "MODE {subject} none", "OK none")
+  for n in 1..1_000 {
+    server.expect_reply(socket, "REGISTER {subject} {schema(n)}", "OK {before + n} {n} added")
+  }
+
+  expect_prompt_replies(socket, [
+    ("MODE {subject} full", "OK full"),
+    ("REGISTER {subject} {schema(1_000)} more:int?", "ERR too_many_fields"),
+    ("REGISTER {subject} {schema(1_000)}", "OK {before + 1_000} 1000 added"),
+    ("REGISTER {subject} {schema(1_000)}", "OK {before + 1_000} 1000 unchanged"),
+    ("DELETE {subject} 500", "OK {before + 500} 500 deleted"),
+    ("RESTORE {subject} 500", "OK {before + 500} 500 restored"),
+  ])
+}
+
+fn main() {
+  server.init()
+  first = server.start()
+  writer = server.connect()
+  register_chains(writer)
+  fill(writer, "deep", 909, deep_schema)
+  fill(writer, "broad", 1_909, broad_schema)
+
+  _ = exec.stop(first, :kill, 10s)
+  second = server.start()
+
+  // The first deep version names every chain but the first.
+  parts = List.filled_by(900, at => "{10 + at}={link(1 + at / 9, 1 + at % 9)}@1").join(" ")
+  expect_prompt_replies(server.connect(), [
+    ("REFS 910", "OK {parts}"),
+    ("MODE deep backward", "OK backward"),
+    ("DELETE {link(0, 9)} 1", "ERR in_use deep 2"),
+    ("GET broad latest", "OK 2909 1000 live broad {broad_schema(1_000)}"),
+    (
+      "REGISTER huge {List.filled_by(1_000, at => "f{at}:broad@1").join(" ")}",
+      "ERR too_many_fields",
+    ),
+  ])
+  _ = exec.stop(second, :term, 10s)
+}
