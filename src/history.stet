@@ -21,12 +21,15 @@ pub fn conflict_under(catalog: Catalog, versions: [Version], mode: Mode) -> Conf
 
   var live = List<Size>(), series = List<read Schema>()
   for at, version in versions {
+    invariant are_live_below(versions, at, live, series)
+
     if not version.is_live { continue }
     live.push(at)
     series.push(version.schema)
   }
 
   Clash { older, newer, path } = try one_pass.find_clash(catalog, series, mode)
+  proof nesting.a_break_is_real(catalog, mode, series[older], series[newer], path)
   Conflict { older: live[older] + 1, newer: live[newer] + 1, path }
 }
 
@@ -47,9 +50,11 @@ pub fn conflict_with(
     if not other.is_live { continue }
     if at + 1 < number {
       if breaking_path(catalog, mode, other.schema, schema) is some(path) {
+        proof nesting.a_break_is_real(catalog, mode, other.schema, schema, path)
         return Conflict { older: at + 1, newer: number, path }
       }
     } else if breaking_path(catalog, mode, schema, other.schema) is some(path) {
+      proof nesting.a_break_is_real(catalog, mode, schema, other.schema, path)
       return Conflict { older: number, newer: at + 1, path }
     }
   }
@@ -131,4 +136,34 @@ pub spec fn is_real_with(
   older == number
     and has_live(versions, newer)
     and breaks(catalog, mode, schema, versions[newer - 1].schema, path)
+}
+
+// `live` has the positions of the live versions before `end`, in order, and `series` their schemas.
+spec fn are_live_below(versions: [Version], end: Int, live: [Size], series: [read Schema]) -> Bool {
+  live.size == series.size
+    and (every index, at in live {
+      at < end and has_live(versions, at + 1) and identical(series[index], versions[at].schema)
+    })
+    and (every at, version in versions {
+      if at < end and version.is_live { live.has(at) }
+    })
+    and every later in 0..live.size {
+      every earlier in 0..later { live[earlier] < live[later] }
+    }
+}
+
+pub proof fn stays_kept(after: Catalog, before: Catalog, versions: [Version], mode: Mode) {
+  require references.extends(after, before) and keeps(before, versions, mode)
+
+  claim keeps(after, versions, mode)
+
+  prove every older in versions {
+    every newer in versions {
+      if satisfies(before, mode, older.schema, newer.schema) {
+        satisfies(after, mode, older.schema, newer.schema)
+      }
+    }
+  } by {
+    nesting.stays_satisfied(after, before, mode, older.schema, newer.schema)
+  }
 }

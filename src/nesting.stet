@@ -24,6 +24,7 @@ pub fn breaking_path(catalog: Catalog, mode: Mode, older: Schema, newer: Schema)
     if below is some(path) { return [name] + path }
   }
 
+  proof from_the_inside_out(catalog, mode, older, newer)
   none
 }
 
@@ -73,4 +74,161 @@ pub spec fn breaks_at(
     and inner(catalog, before) is some(was)
     and inner(catalog, after) is some(now)
     and breaks_at(catalog, mode, was, now, path[1..])
+}
+
+// The schema of the record that a path leads to. An empty path leads to the schema itself.
+pub spec fn record_at(catalog: Catalog, schema: Schema, path: [Name]) -> Schema? {
+  name = path.first() else return schema
+  record_at(catalog, try inner(catalog, try schema.get(name)), path[1..])
+}
+
+// The harm that a mode is there to prevent: somewhere inside a record, a service meets a field that
+// it can't read. `no_record_is_unreadable` says what this means for the values in that field.
+pub proof fn no_inner_record_is_unreadable(
+  catalog: Catalog,
+  mode: Mode,
+  older: Schema,
+  newer: Schema,
+  path: FieldPath,
+) {
+  require satisfies(catalog, mode, older, newer)
+
+  claim if record_at(catalog, older, path) is some(was)
+      and record_at(catalog, newer, path) is some(now) {
+    satisfies_at_top(mode, was, now)
+  }
+
+  if mode is not :unchecked {
+    along_a_path(catalog, mode, older, newer, path, path.size + 1)
+  }
+}
+
+// ## Lemmas
+
+proof fn along_a_path(
+  catalog: Catalog,
+  mode: Mode,
+  older: Schema,
+  newer: Schema,
+  path: [Name],
+  levels: Int,
+) {
+  require levels > path.size and satisfies_within(catalog, mode, older, newer, levels)
+  decreases path.size
+
+  claim if record_at(catalog, older, path) is some(was)
+      and record_at(catalog, newer, path) is some(now) {
+    satisfies_at_top(mode, was, now)
+  }
+
+  claim not breaks_at(catalog, mode, older, newer, path)
+
+  if path.first() is some(name)
+      and held_in(catalog, older, name) is some(was)
+      and held_in(catalog, newer, name) is some(now) {
+    along_a_path(catalog, mode, was, now, path[1..], levels - 1)
+  }
+}
+
+// The schema of the records that the field with this name holds.
+pub spec fn held_in(catalog: Catalog, schema: Schema, name: Name) -> Schema? {
+  inner(catalog, try schema.get(name))
+}
+
+// If both schemas hold records in this field, those satisfy the mode.
+pub spec fn satisfies_in(
+  catalog: Catalog,
+  mode: Mode,
+  older: Schema,
+  newer: Schema,
+  name: Name,
+) -> Bool {
+  if schemas.has_record(older, name) and schemas.has_record(newer, name) {
+    held_in(catalog, older, name) is some(was)
+      and held_in(catalog, newer, name) is some(now)
+      and satisfies(catalog, mode, was, now)
+  } else {
+    true
+  }
+}
+
+pub proof fn from_the_inside_out(catalog: Catalog, mode: Mode, older: Schema, newer: Schema) {
+  require satisfies_at_top(mode, older, newer)
+  require every name, _ in newer { satisfies_in(catalog, mode, older, newer, name) }
+
+  claim satisfies(catalog, mode, older, newer)
+}
+
+pub proof fn a_break_is_real(
+  catalog: Catalog,
+  mode: Mode,
+  older: Schema,
+  newer: Schema,
+  path: FieldPath,
+) {
+  require breaks_at(catalog, mode, older, newer, path)
+
+  claim not satisfies(catalog, mode, older, newer)
+
+  prove mode is not :unchecked by { nothing_breaks_unchecked(catalog, older, newer, path) }
+
+  if satisfies(catalog, mode, older, newer) {
+    along_a_path(catalog, mode, older, newer, path, path.size + 1)
+  }
+}
+
+proof fn nothing_breaks_unchecked(catalog: Catalog, older: Schema, newer: Schema, path: [Name]) {
+  decreases path.size
+  claim not breaks_at(catalog, :unchecked, older, newer, path)
+
+  if path.first() is some(name)
+      and held_in(catalog, older, name) is some(was)
+      and held_in(catalog, newer, name) is some(now) {
+    nothing_breaks_unchecked(catalog, was, now, path[1..])
+  }
+}
+
+// Schemas never change, so two that are compatible stay so.
+pub proof fn stays_satisfied(
+  after: Catalog,
+  before: Catalog,
+  mode: Mode,
+  older: Schema,
+  newer: Schema,
+) {
+  require references.extends(after, before) and satisfies(before, mode, older, newer)
+
+  claim satisfies(after, mode, older, newer)
+
+  if mode is not :unchecked {
+    prove every levels: Int { satisfies_within(after, mode, older, newer, levels) } by {
+      stays_satisfied_within(after, before, mode, older, newer, levels)
+    }
+  }
+}
+
+proof fn stays_satisfied_within(
+  after: Catalog,
+  before: Catalog,
+  mode: Mode,
+  older: Schema,
+  newer: Schema,
+  levels: Int,
+) {
+  require references.extends(after, before) and satisfies_within(before, mode, older, newer, levels)
+  decreases max(levels, 0)
+
+  claim satisfies_within(after, mode, older, newer, levels)
+
+  if levels > 0 {
+    prove every name, _ in newer {
+      if held_in(before, older, name) is some(was) and held_in(before, newer, name) is some(now) {
+        satisfies_within(after, mode, was, now, levels - 1)
+      }
+    } by {
+      if held_in(before, older, name) is some(was) and held_in(before, newer, name) is some(now) {
+        stays_satisfied_within(after, before, mode, was, now, levels - 1)
+      }
+    }
+  }
 }

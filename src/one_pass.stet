@@ -2,7 +2,7 @@
 // subject has half a million pairs.
 import ./compatibility { Mode, breaking_field, field_keeps, satisfies_at_top }
 import ./nesting { FieldPath, breaks_at, satisfies }
-import ./references { Catalog, follow, inner }
+import ./references { Catalog, follow }
 import ./schemas { Name, Schema }
 
 // The positions of two schemas that break a mode, and a field in which they do.
@@ -17,30 +17,73 @@ pub fn find_clash(catalog: Catalog, series: [read Schema], mode: Mode) -> Clash?
   if mode is :unchecked or series.size < 2 { return none }
   if clash_at_top(series, mode) is some(clash) { return clash }
   for name, holders in record_holders(series) {
-    held = holders.map(at => record_in(catalog, series[at], name))
-
-    // allow(may-not-terminate): a schema only names earlier versions, and is at most 10 deep.
-    Clash { older, newer, path } = find_clash(catalog, held, mode) else continue
-    return Clash { older: holders[older], newer: holders[newer], path: [name] + path }
+    if clash_inside(catalog, series, mode, name, holders) is some(clash) { return clash }
   }
 
+  proof every_field_is_enough(catalog, series, mode)
   none
+}
+
+fn clash_inside(
+  catalog: Catalog,
+  series: [read Schema],
+  mode: Mode,
+  name: Name,
+  holders: [Size],
+) -> Clash? {
+  proved require mode is not :unchecked and top_keeps_below(series, mode, series.size)
+  proved require are_holders(series, name, holders)
+
+  claim if result is none { keeps_inside(catalog, series, mode, name) }
+  claim if result is some(clash) { is_real(catalog, series, mode, clash) }
+
+  held = holders.map(at => record_in(catalog, series[at], name))
+
+  // allow(may-not-terminate): a schema only names earlier versions, and is at most 10 deep.
+  Clash { older, newer, path } = try find_clash(catalog, held, mode)
+  Clash { older: holders[older], newer: holders[newer], path: [name] + path }
 }
 
 // For the name of each field, the positions of the schemas that hold a record in it.
 fn record_holders(series: [read Schema]) -> Map<read Name, List<Size>> {
-  var holders = Map<read Name, List<Size>>()
-  for at, schema in series {
-    for name, field in schema {
-      if field.holds is :record(_) { holders.get_or_insert(name, []).push(at) }
+  claim every name, holders in result { are_holders(series, name, holders) }
+  claim every schema in series {
+    every name, field in schema {
+      if field.holds is :record(_) { result.has(name) }
     }
   }
 
-  holders
+  var by_name = Map<read Name, List<Size>>()
+  for at, schema in series {
+    invariant every name: Name { are_holders(series[..at], name, listed(by_name, name)) }
+
+    note_records(edit by_name, schema, at)
+  }
+
+  by_name
+}
+
+fn note_records(edit by_name: Map<read Name, List<Size>>, schema: Schema, at: Size) {
+  from schema
+
+  claim every name: Name {
+    listed(by_name, name)
+      == if schemas.has_record(schema, name) {
+        listed(old by_name, name) + [at]
+      } else {
+        listed(old by_name, name)
+      }
+  }
+
+  for name, field in schema {
+    if field.holds is :record(_) { by_name.get_or_insert(name, []).push(at) }
+  }
 }
 
 fn record_in(catalog: Catalog, schema: Schema, name: Name) -> read Schema {
   from catalog
+
+  claim nesting.held_in(catalog, schema, name) is some(held) and identical(held, result)
 
   some(:record(named)) = schema.get(name)?.holds else panic("only its holders are asked")
   follow(catalog, named).schema
@@ -120,6 +163,30 @@ pub spec fn is_real(catalog: Catalog, series: [read Schema], mode: Mode, clash: 
   older < newer < series.size and breaks_at(catalog, mode, series[older], series[newer], path)
 }
 
+spec fn keeps_inside(catalog: Catalog, series: [read Schema], mode: Mode, name: Name) -> Bool {
+  opaque
+  every newer in 0..series.size {
+    every older in 0..newer {
+      nesting.satisfies_in(catalog, mode, series[older], series[newer], name)
+    }
+  }
+}
+
+spec fn listed(by_name: Map<read Name, List<Size>>, name: Name) -> [Size] {
+  if by_name.get(name) is some(holders) { holders } else { [] }
+}
+
+// These are just the positions of the schemas that hold a record in this field, in order.
+spec fn are_holders(series: [read Schema], name: Name, holders: [Size]) -> Bool {
+  (every at in holders { at < series.size and schemas.has_record(series[at], name) })
+    and (every at, schema in series {
+      if schemas.has_record(schema, name) { holders.has(at) }
+    })
+    and every later in 0..holders.size {
+      every earlier in 0..later { holders[earlier] < holders[later] }
+    }
+}
+
 spec fn top_keeps_below(series: [read Schema], mode: Mode, end: Int) -> Bool {
   every newer in 0..min(end, series.size) {
     every older in 0..newer { satisfies_at_top(mode, series[older], series[newer]) }
@@ -172,5 +239,22 @@ proof fn older_ones_follow(
 
   if older < at - 1 {
     compatibility.schemas_chain(mode, series[older], series[at - 1], series[at])
+  }
+}
+
+proof fn every_field_is_enough(catalog: Catalog, series: [read Schema], mode: Mode) {
+  require top_keeps_below(series, mode, series.size)
+  require every schema in series {
+    every name, field in schema {
+      if field.holds is :record(_) { keeps_inside(catalog, series, mode, name) }
+    }
+  }
+
+  claim keeps(catalog, series, mode)
+
+  prove every newer in 0..series.size {
+    every older in 0..newer { satisfies(catalog, mode, series[older], series[newer]) }
+  } by {
+    nesting.from_the_inside_out(catalog, mode, series[older], series[newer])
   }
 }

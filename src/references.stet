@@ -78,6 +78,7 @@ pub fn count_fields(catalog: Catalog, schema: Schema, levels: Size) -> Size {
   for at in 0..schema.size {
     count += 1
     if schema.value_at(at).holds is :record(named) {
+      // allow(may-not-terminate): `levels` counts down from 10.
       count += count_fields(catalog, follow(catalog, named).schema, levels - 1)
     }
 
@@ -127,5 +128,46 @@ pub spec fn is_deeper_than(catalog: Catalog, schema: Schema, levels: Int) -> Boo
 
   levels <= 0 or any _, field in schema {
     inner(catalog, field) is some(held) and is_deeper_than(catalog, held, levels - 1)
+  }
+}
+
+// Each version in `before` is in `after` too, with the same ID and schema.
+pub spec fn extends(after: Catalog, before: Catalog) -> Bool {
+  every reference: Reference {
+    if find(before, reference) is some(was) {
+      find(after, reference) is some(now) and now.id == was.id and identical(now.schema, was.schema)
+    }
+  }
+}
+
+pub spec fn is_within_limits(catalog: Catalog, schema: Schema) -> Bool {
+  field_count(catalog, schema, 10) <= 1_000 and not is_deeper_than(catalog, schema, 10)
+}
+
+// The version at `user` names the other directly.
+pub spec fn is_user(catalog: Catalog, user: Reference, named: Reference) -> Bool {
+  find(catalog, user) is some(version) and schemas.names(version.schema, named)
+}
+
+pub spec fn is_live_user(catalog: Catalog, user: Reference, named: Reference) -> Bool {
+  is_live(catalog, user) and is_user(catalog, user, named)
+}
+
+// No live version refers to a deleted or missing one.
+pub spec fn none_dangle(catalog: Catalog) -> Bool {
+  opaque
+  every user: Reference {
+    every named: Reference {
+      if is_live_user(catalog, user, named) { is_live(catalog, named) }
+    }
+  }
+}
+
+pub spec fn none_missing(catalog: Catalog) -> Bool {
+  opaque
+  every user: Reference {
+    every named: Reference {
+      if is_user(catalog, user, named) { find(catalog, named) is not none }
+    }
   }
 }

@@ -30,6 +30,10 @@ pub type Registry {
         and place.number == at + 1
     }
   }
+  // Even a deleted version only names versions that exist, so a reference can always be followed.
+  claim references.none_missing(@subjects)
+  // `users` lists just the versions that name each one.
+  claim lists_users(@users, @subjects, @places)
   // No change takes a version away, or alters its ID or its schema.
   claim every method { @preserves(old self) }
 
@@ -67,6 +71,12 @@ pub fn Registry.find(self, query: Query) -> Found {
 }
 
 pub fn Registry.decide(self, name: Name, request: Request) -> Decision {
+  claim if succeeds and result.change is some(change) {
+    @fits(Entry { subject: name, change }) and @is_safe(name, change)
+  }
+
+  claim if fails refusal { @is_true_refusal(name, request, refusal) }
+
   decision = @subject(name).decide(@subjects, request, @next_id())
   if decision.change is some(:delete(number))
       and @first_live_user(Reference { subject: name, number }) is some(user) {
@@ -78,6 +88,8 @@ pub fn Registry.decide(self, name: Name, request: Request) -> Decision {
 
 // Of the live versions that name this one directly, returns the one with the lowest ID.
 fn Registry.first_live_user(self, named: Reference) -> Reference? {
+  claim if result is some(user) { @is_first_user(user, named) } else { @is_unused(named) }
+
   for id in @users.of(named) {
     place = @places.get(id - 1) else panic("only stored versions are listed as users")
     if references.follow(@subjects, place).is_live { return place }
@@ -103,16 +115,15 @@ pub fn Registry.would_grow(self, entry: Entry) -> Bool {
 pub fn Registry.apply(edit self, take entry: Entry) {
   require @fits(entry)
 
-  claim if (old self).is_sound()
-      and (old self).subject(entry.subject).is_safe(old @subjects, entry.change) {
-    @is_sound()
-  }
+  claim if (old self).is_sound() and (old self).is_safe(entry.subject, entry.change) { @is_sound() }
 
   claim @subject(entry.subject).is_result_of((old self).subject(entry.subject), entry.change)
   claim every other: Name {
     other == entry.subject or identical(@subject(other), (old self).subject(other))
   }
 
+  spec (before, listed, places) = (@subjects, @users, @places)
+  spec (name, made) = (entry.subject, entry.change)
   Entry { subject, change } = take entry
   if change is :add(number, id, schema) {
     @places.push(Reference { subject, number })
@@ -120,12 +131,78 @@ pub fn Registry.apply(edit self, take entry: Entry) {
   }
 
   @subjects.get_or_insert(subject, Subject.new()).apply(change)
+  prove is_step(@subjects, before, name, made)
+  proof step_extends(@subjects, before, name, made)
+  prove lists_users(@users, @subjects, @places)
+  prove if keeps_modes(before) and subject_in(before, name).is_safe(before, made) {
+    keeps_modes(@subjects)
+  } by {
+    step_keeps_modes(@subjects, before, name, made)
+  }
+
+  prove if (old self).is_sound() and (old self).is_safe(name, made) {
+    references.none_dangle(@subjects)
+  } by {
+    step_leaves_none_dangling(@subjects, before, name, made)
+  }
 }
 
 // ## The terms of the claims
 
+// **Rules 1, 3 and 11.**
 pub spec fn Registry.is_sound(self) -> Bool {
-  every _, subject in @subjects { subject.is_sound(@subjects) }
+  keeps_modes(@subjects) and references.none_dangle(@subjects)
+}
+
+spec fn keeps_modes(catalog: Catalog) -> Bool {
+  opaque
+  every _, subject in catalog { subject.is_sound(catalog) }
+}
+
+pub spec fn Registry.is_safe(self, name: Name, change: Change) -> Bool {
+  @subject(name).is_safe(@subjects, change)
+    and if change is :delete(number) { @is_unused(Reference { subject: name, number }) }
+}
+
+pub spec fn Registry.is_true_refusal(self, name: Name, request: Request, refusal: Refusal) -> Bool {
+  opaque
+  if refusal is :in_use(user) {
+    request is :delete(number) and @is_first_user(user, Reference { subject: name, number })
+  } else {
+    @subject(name).is_true_reason(@subjects, request, refusal)
+  }
+}
+
+spec fn Registry.is_unused(self, named: Reference) -> Bool {
+  every user: Reference { not references.is_live_user(@subjects, user, named) }
+}
+
+// Of the live versions that name the other directly, `user` has the lowest ID.
+spec fn Registry.is_first_user(self, user: Reference, named: Reference) -> Bool {
+  references.is_live_user(@subjects, user, named) and every other: Reference {
+    if references.is_live_user(@subjects, other, named) {
+      references.find(@subjects, user) is some(first)
+        and references.find(@subjects, other) is some(later)
+        and first.id <= later.id
+    }
+  }
+}
+
+spec fn lists_users(users: Users, catalog: Catalog, places: [Reference]) -> Bool {
+  opaque
+  every named: Reference {
+    (every id in users.of(named) {
+      places.get(id - 1) is some(place)
+        and references.find(catalog, place) is some(version)
+        and schemas.names(version.schema, named)
+    })
+      and every user: Reference {
+        if references.find(catalog, user) is some(version)
+            and schemas.names(version.schema, named) {
+          users.of(named).has(version.id)
+        }
+      }
+  }
 }
 
 pub spec fn Registry.id_count(self) -> Int { @places.size }
@@ -185,4 +262,57 @@ pub proof fn same_subjects_are_enough(first: Registry, second: Registry) {
 
   claim first.is_same_as(second)
   claim if second.is_sound() { first.is_sound() }
+
+  if second.is_sound() {
+    prove references.extends(first.subjects, second.subjects)
+    prove references.extends(second.subjects, first.subjects)
+    prove every _, subject in first.subjects { subject.is_sound(first.subjects) } by {
+      history.stays_kept(first.subjects, second.subjects, subject.versions, subject.mode)
+    }
+  }
+}
+
+// ## Why a change keeps the registry sound
+
+spec fn subject_in(catalog: Catalog, name: Name) -> Subject { catalog.get(name) else untouched }
+
+// The two differ by just this change to this subject.
+spec fn is_step(after: Catalog, before: Catalog, name: Name, change: Change) -> Bool {
+  subject_in(before, name).fits(change)
+    and subject_in(after, name).is_result_of(subject_in(before, name), change)
+    and every other: Name {
+      other == name or identical(subject_in(after, other), subject_in(before, other))
+    }
+}
+
+proof fn step_extends(after: Catalog, before: Catalog, name: Name, change: Change) {
+  require is_step(after, before, name, change)
+
+  claim references.extends(after, before)
+}
+
+proof fn step_keeps_modes(after: Catalog, before: Catalog, name: Name, change: Change) {
+  require is_step(after, before, name, change) and keeps_modes(before)
+  require subject_in(before, name).is_safe(before, change)
+
+  claim keeps_modes(after)
+
+  step_extends(after, before, name, change)
+  prove subject_in(after, name).is_sound(before)
+  prove every _, subject in after { subject.is_sound(before) }
+  prove every _, subject in after { subject.is_sound(after) } by {
+    history.stays_kept(after, before, subject.versions, subject.mode)
+  }
+}
+
+proof fn step_leaves_none_dangling(after: Catalog, before: Catalog, name: Name, change: Change) {
+  require is_step(after, before, name, change) and references.none_dangle(before)
+  require subject_in(before, name).is_safe(before, change)
+  require if change is :delete(number) {
+    every user: Reference {
+      not references.is_live_user(before, user, Reference { subject: name, number })
+    }
+  }
+
+  claim references.none_dangle(after)
 }

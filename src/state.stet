@@ -63,13 +63,19 @@ pub fn State.replay(edit self, record: [u8]) -> Bool {
 pub fn State.submit(edit self, subject: Name, request: Request) -> Answer {
   spec was = (old @registry).subject(subject)
 
-  // **Rules 1 and 3.** No request leaves a mode broken, or a schema in a subject twice.
+  // **Rules 1, 3 and 11.** No request leaves a mode broken, a schema in a subject twice, or a live
+  // version that refers to a deleted or missing one.
   claim if (old @registry).is_sound() { @registry.is_sound() }
 
   // A request that's accepted has been carried out, and any other has changed nothing.
   claim match result {
     :accepted(receipt) => @registry.subject(subject).has_granted(request, receipt)
     else => identical(@registry, old @registry)
+  }
+
+  // A new version is within the limits on fields and depth.
+  claim if request is :register(schema) and result is :accepted(:version(_, _, :added)) {
+    references.is_within_limits((old @registry).subjects, schema)
   }
 
   // **Rule 7.** A request that's accepted changes nothing else, in its own subject or in any other.
@@ -82,7 +88,7 @@ pub fn State.submit(edit self, subject: Name, request: Request) -> Answer {
   // take it, or it needs memory that isn't there.
   claim match result {
     :accepted(_) => true
-    :refused(refusal) => was.is_true_reason((old @registry).subjects, request, refusal)
+    :refused(refusal) => (old @registry).is_true_refusal(subject, request, refusal)
     :not_saved => wal.write failed _
       or (config.has_memory_for_growth returned false
         and (old @registry).lacks_place_for(subject, request))

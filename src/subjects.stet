@@ -220,11 +220,14 @@ pub spec fn Subject.has(self, schema: Schema) -> Bool {
 
 pub spec fn Subject.is_safe(self, catalog: Catalog, change: Change) -> Bool {
   match change {
-    :add(number, _, schema) =>
-      not @has(schema) and history.admits(catalog, @versions, @mode, number, schema)
+    :add(number, _, schema) => not @has(schema)
+      and references.all_live(catalog, schema)
+      and references.is_within_limits(catalog, schema)
+      and history.admits(catalog, @versions, @mode, number, schema)
     :set_mode(mode) => history.keeps(catalog, @versions, mode)
     :delete(_) => true
     :restore(number) => number <= @versions.size
+      and references.all_live(catalog, @versions[number - 1].schema)
       and history.admits(catalog, @versions, @mode, number, @versions[number - 1].schema)
   }
 }
@@ -237,7 +240,8 @@ pub spec fn Subject.is_true_reason(
 ) -> Bool {
   opaque
   match refusal {
-    :incompatible(conflict) => @is_real(catalog, request, conflict)
+    :incompatible(conflict) =>
+      @is_real(catalog, request, conflict) and @is_otherwise_allowed(catalog, request)
     :missing => request is :delete(number) | :restore(number) and number > @versions.size
     :too_many_versions =>
       request is :register(schema) and not @has(schema) and @versions.size >= 1_000
@@ -250,7 +254,19 @@ pub spec fn Subject.is_true_reason(
       request is :register(schema) and references.field_count(catalog, schema, 10) > 1_000
     :too_large(:too_deep) =>
       request is :register(schema) and references.is_deeper_than(catalog, schema, 10)
-    :deleted | :in_use(_) => false
+    :deleted | :in_use(_) => false  // Only the registry can tell that a version is in use.
+  }
+}
+
+// No reference and no limit stands in the request's way. Those reasons come before `incompatible`.
+spec fn Subject.is_otherwise_allowed(self, catalog: Catalog, request: Request) -> Bool {
+  match request {
+    :register(schema) => references.all_live(catalog, schema)
+      and (@has(schema)
+        or (@versions.size < 1_000 and references.is_within_limits(catalog, schema)))
+    :restore(number) =>
+      @versions.get(number - 1) is some(version) and references.all_live(catalog, version.schema)
+    :set_mode(_) | :delete(_) => true
   }
 }
 

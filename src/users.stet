@@ -35,8 +35,17 @@ pub fn Users.add(edit self, id: Id, schema: Schema) {
       }
   }
 
-  for _, field in schema {
-    :record(named) = field.holds else continue
+  for at in 0..schema.size {
+    invariant every _, listed in @ids { listed.is_sorted() }
+    invariant every named: Reference {
+      is_named = any before in 0..at {
+        schema.value_at(before).holds is :record(other) and other == named
+      }
+
+      @of(named) == if is_named { (old self).of(named) + [id] } else { (old self).of(named) }
+    }
+
+    :record(named) = schema.value_at(at).holds else continue
     edit listed = @ids.get_or_insert(named, [])
     if listed.last() != id { listed.push(id) }
   }
