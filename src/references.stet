@@ -40,22 +40,50 @@ pub data Part { id: Id, reference: Reference }
 
 // Every version that a stored schema reaches at any depth, once each, in order of ID.
 pub fn parts_of(catalog: Catalog, schema: Schema) -> List<Part> {
-  var parts = List<Part>()
-  add_parts(edit parts, catalog, schema)
+  claim are_parts_of(catalog, schema, result)
+
+  var reached = Set<Reference>()
+  add_reached(edit reached, catalog, schema)
+  var parts = reached.keys().map(reference => Part { id: follow(catalog, reference).id, reference })
   parts.sort_by(found => found.id)
-  parts.dedup()
+  prove every listed in parts { reached.has(listed.reference) }
+  prove every named in reached {
+    any listed in parts { listed.reference == named }
+  }
+
+  prove every listed in parts {
+    every named: Reference {
+      if is_user(catalog, listed.reference, named) { reached.has(named) }
+    }
+  }
+
+  prove every named: Reference {
+    reached.has(named)
+      == (schemas.names(schema, named)
+        or any listed in parts { is_user(catalog, listed.reference, named) })
+  }
+
   parts
 }
 
-// A version is added each time that it's named, which the limit on fields keeps cheap.
-fn add_parts(edit parts: List<Part>, catalog: Catalog, schema: Schema) {
-  for _, field in schema {
-    :record(named) = field.holds else continue
-    version = follow(catalog, named)
-    parts.push(Part { id: version.id, reference: named })
+// A version is visited each time that it's named, which the limit on fields keeps cheap.
+fn add_reached(edit reached: Set<Reference>, catalog: Catalog, schema: Schema) {
+  claim has_grown_from(catalog, schema, old reached, reached)
+  claim every _, field in schema {
+    if field.holds is :record(named) { reached.has(named) }
+  }
+
+  for at in 0..schema.size {
+    invariant has_grown_from(catalog, schema, old reached, reached)
+    invariant every before in 0..at {
+      if schema.value_at(before).holds is :record(named) { reached.has(named) }
+    }
+
+    :record(named) = schema.value_at(at).holds else continue
+    reached.add(named)
 
     // allow(may-not-terminate): a schema only names earlier versions, and is at most 10 deep.
-    add_parts(edit parts, catalog, version.schema)
+    add_reached(edit reached, catalog, follow(catalog, named).schema)
   }
 }
 
@@ -168,6 +196,41 @@ pub spec fn none_missing(catalog: Catalog) -> Bool {
   every user: Reference {
     every named: Reference {
       if is_user(catalog, user, named) { find(catalog, named) is not none }
+    }
+  }
+}
+
+// The list has just the versions that the schema names, or that another in the list names. Each is
+// there once, with its own ID, and in order of ID.
+pub spec fn are_parts_of(catalog: Catalog, schema: Schema, parts: [Part]) -> Bool {
+  opaque
+  (every named: Reference {
+    (any listed in parts { listed.reference == named })
+      == (schemas.names(schema, named)
+        or any listed in parts { is_user(catalog, listed.reference, named) })
+  })
+    and (every listed in parts {
+      find(catalog, listed.reference) is some(version) and version.id == listed.id
+    })
+    and every later in 0..parts.size {
+      every earlier in 0..later {
+        parts[earlier].id <= parts[later].id and parts[earlier] != parts[later]
+      }
+    }
+}
+
+// Each version that has been added is there for a reason, along with all that it names.
+spec fn has_grown_from(
+  catalog: Catalog,
+  schema: Schema,
+  before: Set<Reference>,
+  after: Set<Reference>,
+) -> Bool {
+  (every kept in before { after.has(kept) }) and every added in after {
+    if not before.has(added) {
+      (every named: Reference {
+        if is_user(catalog, added, named) { after.has(named) }
+      }) and (schemas.names(schema, added) or any user in after { is_user(catalog, user, added) })
     }
   }
 }

@@ -113,7 +113,7 @@ pub fn Registry.would_grow(self, entry: Entry) -> Bool {
 }
 
 pub fn Registry.apply(edit self, take entry: Entry) {
-  require @fits(entry)
+  proved require @fits(entry)
 
   claim if (old self).is_sound() and (old self).is_safe(entry.subject, entry.change) { @is_sound() }
 

@@ -138,7 +138,7 @@ pub fn State.submit(edit self, subject: Name, request: Request) -> Answer {
 }
 
 fn State.apply(edit self, take entry: Entry) {
-  require @registry.fits(entry)
+  proved require @registry.fits(entry)
 
   @entries = proof_only(@entries + [entry])
   @registry.apply(entry)
@@ -155,7 +155,14 @@ pub fn State.find(self, query: Query) -> Answer {
 }
 
 pub fn State.parts_of(self, id: Id) -> Answer {
-  claim if id <= @registry.id_count() { result is :parts(_) } else { result is :refused(:missing) }
+  claim match result {
+    :parts(parts) => any found: Found {
+      @registry.answers(:by_id(id), found)
+        and references.are_parts_of(@registry.subjects, found.version.schema, parts)
+    }
+    :refused(refusal) => @registry.is_true_reason(:by_id(id), refusal)
+    else => false
+  }
 
   found = @registry.find(:by_id(id)) catch refusal { return :refused(refusal) }
   :parts(references.parts_of(@registry.subjects, found.version.schema))
