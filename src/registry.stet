@@ -264,8 +264,6 @@ pub proof fn same_subjects_are_enough(first: Registry, second: Registry) {
   claim if second.is_sound() { first.is_sound() }
 
   if second.is_sound() {
-    prove references.extends(first.subjects, second.subjects)
-    prove references.extends(second.subjects, first.subjects)
     prove every _, subject in first.subjects { subject.is_sound(first.subjects) } by {
       history.stays_kept(first.subjects, second.subjects, subject.versions, subject.mode)
     }
@@ -297,9 +295,7 @@ proof fn step_keeps_modes(after: Catalog, before: Catalog, name: Name, change: C
 
   claim keeps_modes(after)
 
-  step_extends(after, before, name, change)
   prove subject_in(after, name).is_sound(before)
-  prove every _, subject in after { subject.is_sound(before) }
   prove every _, subject in after { subject.is_sound(after) } by {
     history.stays_kept(after, before, subject.versions, subject.mode)
   }
