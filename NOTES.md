@@ -34,7 +34,7 @@ None.
 - A service that registers its schema at startup can undo a deletion (rule 3).
 - Subjects don't share IDs, even for the same schema.
 - There's no sign-in, so any client can fill the memory with subjects, and nothing ever frees it.
-- A subject has 1,000 versions at most, counting deleted ones. That bounds how long one request holds up the others.
+- A subject has 1,000 versions at most, counting deleted ones. That bounds how long one request holds up the others, though a deletion also passes over each deleted version that names the one it's about.
 - After a crash, a journal whose end is cut short or damaged still starts unattended, since that can't be told from an interrupted write. It's the limit of rules 4 and 5: the IDs that were lost go to other schemas.
 - Two schemas are identical if they have the same fields, in any order. A fetch lists them in the order of the first registration.
 - A refused request uses up no ID and no version number.

@@ -5,7 +5,7 @@ A TCP server that keeps the versions of each subject's schema, and refuses a cha
     tmp/main --init --data data                     # once, to create the registry
     tmp/main --listen 127.0.0.1:7000 --data data
 
-Only `--init` creates a registry. It makes the folder if need be, prints a line once the empty journal is on disk, and exits. It refuses a folder that already has a journal, even a damaged one, and can't be given with `--listen`. If it's cut off, run it again, and if that finds a journal, start the server. A start on a folder that's missing, or whose journal files are absent or empty, is refused and changes nothing, so a mistyped path or an unmounted volume can't give out old IDs again. Folders from earlier builds need no `--init`.
+Only `--init` creates a registry. It makes the folder if need be, prints a line once the empty journal is on disk, and exits. It refuses a folder that already has a journal, even a damaged one, and can't be given with `--listen`. If it's cut off, run it again, and if that finds a journal, start the server. A start on a folder that's missing, or whose journal files are absent or empty, is refused and changes nothing, so a mistyped path or an unmounted volume can't give out old IDs again. Folders from earlier builds need no `--init`. Once this build has added a version, even a flat one, a build from before lists and references takes the journal for damaged, so keep a backup if you may go back.
 
 There's no sign-in and no TLS, so listen only where every client is trusted. Registrations, refusals, mode changes, deletions and restores are logged to standard error. SIGTERM stops the server cleanly.
 
@@ -39,6 +39,7 @@ A request is one line of words, and its reply is one line. Requests may be pipel
 | `REGISTER subject field…` | `OK id version added`, `unchanged` or `restored` | A schema that the subject already has keeps its ID and version, and is restored if it was deleted |
 | `GET subject version` | `OK id version live subject field…` | The version may be `latest`, which is the highest that isn't deleted |
 | `ID id` | The same, with `live` or `deleted` | A deleted version can still be fetched this way, so its records stay readable |
+| `REFS id` | `OK id=subject@version…` | Every version that this one reaches at any depth, live or deleted, once each, in order of ID |
 | `MODE subject` | `OK mode` | Any subject is `backward` until it's set, even one with no versions |
 | `MODE subject mode` | `OK mode` | `none`, `backward`, `forward` or `full` |
 | `DELETE subject version` | `OK id version deleted` or `unchanged` | |
@@ -46,32 +47,48 @@ A request is one line of words, and its reply is one line. Requests may be pipel
 
 | `ERR …` | Meaning |
 |-|-|
-| `incompatible older newer field` | Those two versions would break the mode in that field. A new schema goes by the number that it would have had |
+| `incompatible older newer field` | Those two versions would break the mode in that field, which is a path such as `items/qty` if it's inside a reference. A new schema goes by the number that it would have had |
 | `missing`, `deleted` | There's no such version, or it's deleted |
+| `missing_reference subject version`, `deleted_reference subject version` | The schema that's being registered or restored names that version, which doesn't exist, or is deleted |
+| `in_use subject version` | That live version names the one that's being deleted. If several do, it's the one with the lowest ID |
+| `too_many_fields`, `too_deep` | The schema has over 1,000 fields or 10 levels, counting those in its references |
 | `too_many_versions` | The subject has 1,000 versions, counting deleted ones |
 | `not_saved` | The disk or the memory is full, or the disk is failing. Nothing was changed |
 | `unconfirmed` | The journal couldn't be synced. As with no reply at all, a change may or may not have been made. Sending it again is safe |
-| `bad_arguments`, `bad_subject`, `bad_number`, `bad_mode`, `bad_field`, `repeated_field`, `no_fields`, `too_many_fields` | The request is badly written |
+| `bad_arguments`, `bad_subject`, `bad_number`, `bad_mode`, `bad_field`, `repeated_field`, `no_fields` | The request is badly written |
 | `unknown_command`, `line_too_long`, `busy` | The connection is then closed. So is one that's idle for 5 minutes, or takes 30 seconds to send a line. A line can have 256 KiB |
 
 ## Schemas and modes
-A schema has 1 to 1,000 fields, each written `name:type`, or `name:type?` if a record may leave it out. The types are `bool`, `int`, `long`, `float`, `double`, `string` and `bytes`. The name of a field or a subject has 1 to 128 ASCII letters, digits, `_`, `-` or `.`, and case matters.
+A schema has 1 to 1,000 fields, each written `name:type`, or `name:type?` if a record may leave it out. The plain types are `bool`, `int`, `long`, `float`, `double`, `string` and `bytes`. The name of a field or a subject has 1 to 128 ASCII letters, digits, `_`, `-` or `.`, and case matters.
 
-One schema can *read* another's records if each of its required fields is required there too, and each field that they share has the same type or a wider one. `int` widens to `long` and `double`, `float` to `double`, and `string` to `bytes`. A reader skips fields that it doesn't know.
+A field may also hold a record or a list:
+
+    REGISTER address city:string zip:int
+    REGISTER item sku:string qty:int
+    REGISTER orders id:long ship:address@1 items:[item@1] tags:[string]?
+
+`subject@version` is a *reference* to a version of any subject, by its number. `[type]` is a list of a plain type or of a reference. Fetches show references unexpanded, and `REFS` gives the IDs by which to fetch them, even once they're deleted. References to different versions make different schemas. A version can only be live while all that it names is, and nothing is restored on its behalf.
+
+Toward the 1,000 fields, a field counts as one, plus all that its reference holds, each time that it's named. A schema with no references is 1 deep, any other is one deeper than the deepest that it names, and 10 is the limit. A refusal for a reference or a limit comes before `incompatible`.
+
+One schema can *read* another's records if each of its required fields is required there too, and each field that they share has the same type or a wider one. `int` widens to `long` and `double`, `float` to `double`, and `string` to `bytes`. A reader skips fields that it doesn't know. A list reads a list if its item type reads the other's, and a reference reads a reference if its schema can read the other's records, whatever their subjects and modes are. Neither reads, or is read by, any other kind of type.
 
 Under `backward`, each live version has to read the records of **all** earlier live ones, and under `forward`, of all later ones. `full` is both. A registration, a restore or a change of mode is refused if that wouldn't hold afterward.
 
 ## What's proved
 The rules:
-- Two schemas count as compatible just when the reader accepts whatever the writer may put in each field.
-- If every pair of live versions satisfies its subject's mode, and no subject has a schema twice, then that's still so after any request, and after a replay of that registry's journal. It's so for an empty registry.
+- Two schemas count as compatible just when the reader accepts whatever the writer may put in each field, including the fields of the records that they both hold, at any depth.
+- If every pair of live versions satisfies its subject's mode at every depth, no live version names a deleted or missing one, and no subject has a schema twice, then that's still so after any request, and after a replay of that registry's journal. It's so for an empty registry.
+- No version, even a deleted one, names one that doesn't exist.
 - No two versions have the same ID. No change, live or replayed, removes a version or alters its ID, number or schema.
 
 A request, once it has been parsed, and unless its reply is `unconfirmed`:
-- A change is accepted unless the reason that's given is true. If it's `incompatible`, the two versions that are named really would break the mode, in that field. If it's `not_saved`, the journal refused it, or it needed a new version or subject when memory was full.
+- A change is accepted unless the reason that's given is true. If it's `incompatible`, the two versions that are named really would break the mode, in the field at that path, and no reference or limit stood in the way. If it's `in_use`, the version that's named has the lowest ID of the live ones that name this one. If it's `not_saved`, the journal refused it, or it needed a new version or subject when memory was full.
 - A change that's accepted has been carried out, and its answer says truly whether a version was added, deleted, restored or unchanged. It has changed no other version, mode or subject. One that's refused or not saved has changed nothing.
+- A version that's added has at most 1,000 fields and 10 levels, counting those in its references.
 - Registering a schema that the subject already has never gives a new ID or number. Asking for what's already so, as by registering a live schema again, is accepted and changes nothing.
 - A fetch finds the version that was asked for, including `latest`, and is only refused if that's missing or deleted.
+- `REFS` lists just the versions that are named by the one asked for or by another in the list, once each, with their own IDs and in that order. It's only refused if there's no such ID.
 
 The journal:
 - A change is made only after the journal has taken that very change, and nothing else writes to the journal.
@@ -88,19 +105,19 @@ Reading those files is only tested, and so is that the judgment agrees with the 
 A connection:
 - Only a line that has ended in a newline is run, and only once. Its reply is made from the registry's answer to that very command, or is `unconfirmed` if the wait for the sync failed. Each line's reply is handed to the connection before the next line is read, and sent before a later request waits for the disk.
 
-No index, sum or contract in this program's own code can fail. The proofs take Stet's libraries on trust, including the journal's files and the sockets.
+No index, sum or contract in this program's own code can fail. It isn't proved that following references ends, or that the three lookups which panic if a stored reference leads nowhere always succeed. The proofs take Stet's libraries on trust, including the journal's files and the sockets.
 
 ## What's checked at run time
-At each start, replay checks that every record can come next, so that a new version has the next ID and number, and the server won't serve otherwise. It doesn't judge compatibility again.
+At each start, replay checks that every record can come next, so that a new version has the next ID and number and names only earlier versions, and the server won't serve otherwise. It doesn't judge compatibility, the limits or what's in use again.
 
 ## What's only tested
 - That a restart is given back every record that was synced, in order, and that the server then serves what it replayed. Simulations try crashes, power losses, full disks and failed syncs. A journal from an earlier build is replayed too.
-- That clients who act at once get the answers of some sequential order, which a plain model of the registry checks. It also checks histories of up to 36 versions in full, across restarts.
+- That clients who act at once get the answers of some sequential order, which a plain model of the registry checks. It also checks histories of up to 36 versions in full, and chains of references, across restarts.
 - Parsing requests, the wording of replies, and the log.
 - The limits on connections: the idle time, the time and size of a line, and `busy`.
 - That `--init` is on disk when it says so, that a crash during it needs no repair, and that it's safe beside another `--init` or a start.
 - The options, the exit codes, and that other users can't read the journal.
-- The largest sizes, and running out of memory. On a subject of a million fields, the slowest command took about 0.2 s, during which other clients wait.
+- The largest sizes, and running out of memory. On a subject of a million fields, flat or 10 deep, the slowest command took about 0.2 s, during which other clients wait.
 
 ## The code
-In src/, `schemas`, `compatibility`, `history`, `subjects` and `registry` hold the rules, each building on the one before, and do no I/O. `state` joins them to the journal, and `journal` says what its entries mean, for the proofs alone. `data_folder` opens the journal or creates it. `protocol`, `talk` and `activity` parse, answer and log requests. NOTES.md has the rules that must always hold, and the answers to what SPEC.md leaves open.
+In src/, `schemas`, `compatibility`, `nesting`, `one_pass`, `history`, `subjects` and `registry` hold the rules, each building on those before, and do no I/O. `references` follows a reference into any subject, and `users` lists the versions that name each one. `state` joins them to the journal, and `journal` says what its entries mean, for the proofs alone. `data_folder` opens the journal or creates it. `protocol`, `talk` and `activity` parse, answer and log requests. NOTES.md has the rules that must always hold, and the answers to what SPEC.md leaves open.
