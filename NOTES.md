@@ -1,7 +1,7 @@
 # Notes
 
 ## Open questions
-None.
+- Should a subject that another subject still uses be retired? The ticket says that `DELETE subject all` deletes every live version, and doesn't mention references, but that would break rule 11, and deleting the users too would break rule 13. So for now it's refused with `ERR in_use`, and nothing is deleted.
 
 ## Rules that must always hold
 1. Any two live versions of a subject satisfy its mode at every depth, so a reader that the mode protects never meets a record that it can't read. No registration, restore or change of mode gets around that.
@@ -15,6 +15,8 @@ None.
 9. Only `--init` begins a new journal. No start of the server does, whatever state the folder is in.
 10. `--init` never alters or removes a journal in which any change is recorded.
 11. No live version ever refers to a deleted or missing one, even when clients act at once, or after a crash.
+12. A subject is retired whole or not at all. No client ever sees it half done, even after a crash.
+13. Retiring a subject changes no other subject, and no mode.
 
 ## Other rules
 - A data folder holds no registry if it's missing, or if each of its two journal files is absent, empty, or no more than an interrupted `--init` leaves. A start on it exits with 5, and creates and changes nothing.
@@ -28,19 +30,21 @@ None.
 - A mode covers every pair of a subject's live versions, and not only neighbors, since a field that's dropped and comes back with another type passes every check between neighbors.
 - A reference's version is read as `GET` reads one, so `item@01` is `item@1`, which is how a fetch shows it. A number that `GET` would call bad gets `ERR bad_field`.
 - A list counts as one field and adds no depth, though a list of references counts all that its reference holds, once.
-- A version that's named by a later one of its own subject is in use like any other.
+- A version that's named by a later one of its own subject is in use like any other, so it can't be deleted by itself. That doesn't stop `DELETE subject all`, which deletes both.
+- A retirement is refused while a live version of another subject names one of its versions. Of all those, `in_use` gives the one with the lowest ID, whichever version it names.
 - A schema that's over 1,000 fields only through its references is logged as a refused registration, and one with over 1,000 of its own as a badly written line.
 - Deleted versions aren't history, so they block neither a registration nor a tighter mode. Newer readers may be unable to read the records that were written with them.
 - A service that registers its schema at startup can undo a deletion (rule 3).
 - Subjects don't share IDs, even for the same schema.
 - There's no sign-in, so any client can fill the memory with subjects, and nothing ever frees it.
-- A subject has 1,000 versions at most, counting deleted ones. That bounds how long one request holds up the others, though a deletion also passes over each deleted version that names the one it's about.
+- A subject has 1,000 versions at most, counting deleted ones. That bounds how long one request holds up the others, though a deletion also passes over each deleted version that names the one it's about, and a retirement does so for each version that it deletes.
 - After a crash, a journal whose end is cut short or damaged still starts unattended, since that can't be told from an interrupted write. It's the limit of rules 4 and 5: the IDs that were lost go to other schemas.
 - Two schemas are identical if they have the same fields, in any order. A fetch lists them in the order of the first registration.
 - A refused request uses up no ID and no version number.
 - While the journal can't be synced, fetches get `ERR unconfirmed` too, since they might show an ID that's then lost.
 - When memory is full, only new versions and new subjects are refused, though connections may be reset. Deleting a version frees no memory, no disk and no place among its subject's 1,000.
 - In the log, a mode change has the subject's highest version number, or 0, and a refused schema has the number that it would have had. Fetches aren't logged.
+- A retirement is logged on one line, as a deletion with `version="all"` and the numbers that it deleted. They're there even if its reply is `ERR unconfirmed`, since it may have been carried out, and sending it again would then get `OK unchanged`.
 - A line that's badly written or too long is logged with its first 200 bytes, but only if it begins with a command. If nothing reads standard error, log lines are dropped, and the server goes on.
 - A line that's empty, or isn't UTF-8, gets `ERR unknown_command`, and so does a command in lower case.
 - The server takes as many connections as its memory and its open files allow, and tells the next client `ERR busy`. To make room, it may drop one that hasn't finished its first line.
