@@ -5,8 +5,9 @@ import ./schemas { Name }
 import ./state { Answer }
 import ./subjects { Request }
 
-pub fn log_request(subject: Name, version: Int, request: Request, answer: Answer) {
-  var fields: List<(LogLine, LogLine)> = [("subject", "{subject}"), ("version", "{version}")]
+pub fn log_request(subject: Name, version: Int?, request: Request, answer: Answer) {
+  concerned: LogLine = if version is some(number) { "{number}" } else { "all" }
+  var fields: List<(LogLine, LogLine)> = [("subject", "{subject}"), ("version", concerned)]
   match answer {
     :accepted(:version(id, _, outcome)) => {
       fields.extend([("id", "{id}"), ("outcome", "{outcome.name}")])
@@ -14,6 +15,11 @@ pub fn log_request(subject: Name, version: Int, request: Request, answer: Answer
     }
     :accepted(:mode(now, was)) => {
       fields.extend([("from", "{was.word}"), ("to", "{now.word}")])
+      logging.info(describe(request), fields)
+    }
+    :accepted(:retired(numbers)) => {
+      outcome = if numbers.is_empty() { "unchanged" } else { "deleted" }
+      fields.push(("outcome", "{outcome}"))
       logging.info(describe(request), fields)
     }
     else => {
@@ -26,10 +32,10 @@ pub fn log_request(subject: Name, version: Int, request: Request, answer: Answer
 }
 
 table describe(request: Request) -> LogLine {
-  :register(_) => "registration"
-  :set_mode(_) => "mode change"
-  :delete(_)   => "deletion"
-  :restore(_)  => "restore"
+  :register(_)          => "registration"
+  :set_mode(_)          => "mode change"
+  :delete(_) or :retire => "deletion"
+  :restore(_)           => "restore"
 }
 
 // The start of the line shows its command and subject. A line that has no command is left out,

@@ -33,6 +33,7 @@ pub spec fn can_follow(entries: [Entry], entry: Entry) -> Bool {
       }
     :set_mode(_) => true
     :delete(number) | :restore(number) => number <= size
+    :retire => size > 0
   }
 }
 

@@ -34,6 +34,7 @@ pub fn parse(line: [u8]) -> Command {
     ["REFS", id] => :list_parts(parse_number(id))
     ["MODE", subject] => :get_mode(parse_subject(subject))
     ["MODE", subject, mode] => :submit(parse_subject(subject), :set_mode(parse_mode(mode)))
+    ["DELETE", subject, "all"] => :submit(parse_subject(subject), :retire)
     ["DELETE", subject, number] => :submit(parse_subject(subject), :delete(parse_number(number)))
     ["RESTORE", subject, number] => :submit(parse_subject(subject), :restore(parse_number(number)))
     _ if begins_with_command(line) => fail BadLine.bad_arguments
@@ -61,6 +62,8 @@ pub fn format_answer(answer: Answer) -> Text {
   match answer {
     :accepted(:version(id, number, outcome)) => "OK {id} {number} {outcome.name}"
     :accepted(:mode(mode, _)) | :mode(mode) => "OK {mode.word}"
+    :accepted(:retired([])) => "OK unchanged"
+    :accepted(:retired(numbers)) => "OK deleted" + numbers.map(number => " {number}").join("")
     :found(Found { subject, number, version }) => {
       status = if version.is_live { "live" } else { "deleted" }
       "OK {version.id} {number} {status} {subject} {schemas.format(version.schema)}"

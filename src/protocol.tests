@@ -9,6 +9,7 @@ test "a request is read with the subject and the number that it has" (
   expect parse("ID {number}") == :find(:by_id(number))
   expect parse("REFS {number}") == :list_parts(number)
   expect parse("DELETE {subject} {number}") == :submit(subject, :delete(number))
+  expect parse("DELETE {subject} all") == :submit(subject, :retire)
   expect parse("RESTORE {subject} {number}") == :submit(subject, :restore(number))
   expect parse("MODE {subject}") == :get_mode(subject)
   expect parse("MODE {subject} none") == :submit(subject, :set_mode(:unchecked))

@@ -83,19 +83,31 @@ pub fn Registry.decide(self, name: Name, request: Request) -> Decision {
     fail Refusal.in_use(user)
   }
 
+  if decision.receipt is :retired(numbers) and @first_outside_user(name, numbers) is some(user) {
+    fail Refusal.in_use(user)
+  }
+
   decision
 }
 
 // Of the live versions that name this one directly, returns the one with the lowest ID.
-fn Registry.first_live_user(self, named: Reference) -> Reference? {
+fn Registry.first_live_user(self, named: Reference, ignored: Name? = none) -> Reference? {
   claim if result is some(user) { @is_first_user(user, named) } else { @is_unused(named) }
 
   for id in @users.of(named) {
     place = @places.get(id - 1) else panic("only stored versions are listed as users")
-    if references.follow(@subjects, place).is_live { return place }
+    if place.subject != ignored and references.follow(@subjects, place).is_live { return place }
   }
 
   none
+}
+
+// The same for any of these versions of a subject that's being retired. Its own don't count as
+// users, since they're all deleted together.
+fn Registry.first_outside_user(self, name: Name, numbers: [Number]) -> Reference? {
+  numbers
+    .filter_map(number => @first_live_user(Reference { subject: name, number }, ignored: name))
+    .min_by(user => references.follow(@subjects, user).id)
 }
 
 // Whether an entry can come next. One that adds a version has to have the next ID and number, and

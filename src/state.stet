@@ -174,7 +174,7 @@ pub fn State.mode(self, subject: Name) -> Answer {
   :mode(@registry.subject(subject).mode)
 }
 
-pub fn State.version_concerned(self, subject: Name, request: Request) -> Int {
+pub fn State.version_concerned(self, subject: Name, request: Request) -> Int? {
   @registry.subject(subject).version_concerned(request)
 }
 

@@ -15,6 +15,7 @@ test "a replay refuses a record that can't come next, rather than give out other
   expect not state.replay(record("orders", :add(1, 2, schema)))
   expect not state.replay(record("orders", :delete(2)))
   expect not state.replay(record("users", :restore(1)))
+  expect not state.replay(record("users", :retire))
   expect not state.replay(record("users", :add(1, 2, schemas.parse(["a:users@1"]))))
   expect not state.replay(record("users", :add(1, 2, schemas.parse(["a:[orders@2]"]))))
   expect not state.replay("not a record")

@@ -16,13 +16,14 @@ pub type Subject {
   pub readonly versions: List<Version> = [],  // Version n is at position n - 1.
 }
 
-pub type Request = register(Schema) | set_mode(Mode) | delete(Number) | restore(Number)
+pub type Request = register(Schema) | set_mode(Mode) | delete(Number) | restore(Number) | retire
 
 pub type Change =
   | add(number: Number, id: Id, schema: Schema)
   | set_mode(Mode)
   | delete(Number)
   | restore(Number)
+  | retire  // This deletes every version. It's one change, so a crash can't leave it half done.
 
 pub type Refusal =
   | missing
@@ -35,7 +36,11 @@ pub type Refusal =
   | in_use(by: Reference)
 
 // What the client is told about a request that was accepted.
-pub type Receipt = version(id: Id, number: Number, outcome: Outcome) | mode(now: Mode, was: Mode)
+pub type Receipt =
+  | version(id: Id, number: Number, outcome: Outcome)
+  | mode(now: Mode, was: Mode)
+  | retired(deleted: List<Number>)
+
 pub type Outcome = added | deleted | restored | unchanged
 
 // There's no change if things are already as the client asked.
@@ -53,12 +58,13 @@ pub fn Subject.latest(self) -> Number {
 }
 
 // The version that a request is about, for the log. For a new schema it's the number that it would
-// get, and for a mode it's the highest number so far, or 0.
-pub fn Subject.version_concerned(self, request: Request) -> Int {
+// get, and for a mode it's the highest number so far, or 0. A retirement is about them all.
+pub fn Subject.version_concerned(self, request: Request) -> Int? {
   match request {
     :register(schema) => @number_of(schema) else (@versions.size + 1)
     :set_mode(_) => @versions.size
     :delete(number) | :restore(number) => number
+    :retire => none
   }
 }
 
@@ -110,6 +116,7 @@ pub fn Subject.decide(self, catalog: Catalog, request: Request, next_id: Id) -> 
     :set_mode(mode) => @decide_mode(catalog, mode)
     :delete(number) => @decide_delete(number)
     :restore(number) => @decide_restore(catalog, number)
+    :retire => @decide_retire()
   }
 }
 
@@ -138,6 +145,18 @@ fn Subject.decide_delete(self, number: Number) -> Decision {
   }
 
   Decision { receipt: :version(version.id, number, :deleted), change: :delete(number) }
+}
+
+fn Subject.decide_retire(self) -> Decision {
+  if @versions.is_empty() { fail Refusal.missing }
+
+  var live = List<Number>()
+  for at, version in @versions {
+    if version.is_live { live.push(at + 1) }
+  }
+
+  if live.is_empty() { return Decision { receipt: :retired([]) } }
+  Decision { receipt: :retired(live), change: :retire }
 }
 
 // While this version was deleted, others may have been added, the mode tightened, and those that it
@@ -181,6 +200,7 @@ pub fn Subject.fits(self, change: Change) -> Bool {
     :add(number, _, _) => number == @versions.size + 1
     :set_mode(_) => true
     :delete(number) | :restore(number) => number <= @versions.size
+    :retire => not @versions.is_empty()
   }
 }
 
@@ -198,6 +218,9 @@ pub fn Subject.apply(edit self, take change: Change) {
     :set_mode(mode) => @mode = mode
     :delete(number) => @versions[number - 1].is_live = false
     :restore(number) => @versions[number - 1].is_live = true
+    :retire => {
+      for edit version in @versions { version.is_live = false }
+    }
   }
 }
 
@@ -218,6 +241,10 @@ pub spec fn Subject.has(self, schema: Schema) -> Bool {
   any version in @versions { version.schema == schema }
 }
 
+spec fn Subject.has_none_live(self) -> Bool {
+  every version in @versions { not version.is_live }
+}
+
 pub spec fn Subject.is_safe(self, catalog: Catalog, change: Change) -> Bool {
   match change {
     :add(number, _, schema) => not @has(schema)
@@ -225,7 +252,7 @@ pub spec fn Subject.is_safe(self, catalog: Catalog, change: Change) -> Bool {
       and references.is_within_limits(catalog, schema)
       and history.admits(catalog, @versions, @mode, number, schema)
     :set_mode(mode) => history.keeps(catalog, @versions, mode)
-    :delete(_) => true
+    :delete(_) | :retire => true
     :restore(number) => number <= @versions.size
       and references.all_live(catalog, @versions[number - 1].schema)
       and history.admits(catalog, @versions, @mode, number, @versions[number - 1].schema)
@@ -242,7 +269,8 @@ pub spec fn Subject.is_true_reason(
   match refusal {
     :incompatible(conflict) =>
       @is_real(catalog, request, conflict) and @is_otherwise_allowed(catalog, request)
-    :missing => request is :delete(number) | :restore(number) and number > @versions.size
+    :missing => (request is :delete(number) | :restore(number) and number > @versions.size)
+      or (request is :retire and @versions.is_empty())
     :too_many_versions =>
       request is :register(schema) and not @has(schema) and @versions.size >= 1_000
     :missing_reference(named) =>
@@ -266,7 +294,7 @@ spec fn Subject.is_otherwise_allowed(self, catalog: Catalog, request: Request) -
         or (@versions.size < 1_000 and references.is_within_limits(catalog, schema)))
     :restore(number) =>
       @versions.get(number - 1) is some(version) and references.all_live(catalog, version.schema)
-    :set_mode(_) | :delete(_) => true
+    :set_mode(_) | :delete(_) | :retire => true
   }
 }
 
@@ -276,7 +304,7 @@ spec fn Subject.would_name(self, request: Request, named: Reference) -> Bool {
     :register(schema) => schemas.names(schema, named)
     :restore(number) =>
       @versions.get(number - 1) is some(version) and schemas.names(version.schema, named)
-    :set_mode(_) | :delete(_) => false
+    :set_mode(_) | :delete(_) | :retire => false
   }
 }
 
@@ -298,6 +326,7 @@ pub spec fn Subject.is_as_asked(self, request: Request) -> Bool {
     :set_mode(mode) => @mode == mode
     :delete(number) => @versions.get(number - 1) is some(version) and not version.is_live
     :restore(number) => @versions.get(number - 1) is some(version) and version.is_live
+    :retire => not @versions.is_empty() and @has_none_live()
   }
 }
 
@@ -309,7 +338,7 @@ spec fn Subject.is_real(self, catalog: Catalog, request: Request, conflict: Conf
       none => history.is_real_with(catalog, @versions, @mode, @versions.size + 1, schema, conflict)
     }
     :set_mode(mode) => history.is_real_under(catalog, @versions, mode, conflict)
-    :delete(_) => false
+    :delete(_) | :retire => false
     :restore(number) => @is_real_if_restored(catalog, number, conflict)
   }
 }
@@ -337,18 +366,20 @@ pub spec fn Subject.has_granted(self, request: Request, receipt: Receipt) -> Boo
     return @mode == mode and receipt is :mode(now, _) and now == mode
   }
 
+  if request is :retire { return receipt is :retired(_) and @has_none_live() }
+
   :version(id, number, _) = receipt else return false
   version = @versions.get(number - 1) else return false
   version.id == id and match request {
     :register(schema) => version.is_live and version.schema == schema
     :delete(asked) => asked == number and not version.is_live
     :restore(asked) => asked == number and version.is_live
-    :set_mode(_) => false
+    :set_mode(_) | :retire => false
   }
 }
 
-// Since `was`, nothing has changed but the mode or the one version that the receipt names, and the
-// receipt says truly what happened to that.
+// Since `was`, nothing has changed but the mode or the versions that the receipt names, and the
+// receipt says truly what happened to them.
 pub spec fn Subject.differs_only_by(self, was: Subject, receipt: Receipt) -> Bool {
   match receipt {
     :mode(_, previous) => previous == was.mode and identical(@versions, was.versions)
@@ -360,7 +391,30 @@ pub spec fn Subject.differs_only_by(self, was: Subject, receipt: Receipt) -> Boo
       :restored => @has_flipped(was, number, true)
       :unchanged => identical(@versions, was.versions)
     }
+    :retired(numbers) => @mode == was.mode and @has_deleted(was, numbers)
   }
+}
+
+// The numbers are those of the versions that were live, in rising order, and the versions have only
+// been marked as deleted.
+spec fn Subject.has_deleted(self, was: Subject, numbers: [Number]) -> Bool {
+  lists_live(numbers, was.versions)
+    and @versions.size == was.versions.size
+    and every at, version in was.versions {
+      identical(@versions[at], Version { ..version, is_live: false })
+    }
+}
+
+spec fn lists_live(numbers: [Number], versions: [Version]) -> Bool {
+  (every number in numbers {
+    versions.get(number - 1) is some(version) and version.is_live
+  })
+    and (every at, version in versions {
+      if version.is_live { numbers.has(at + 1) }
+    })
+    and every later in 0..numbers.size {
+      every earlier in 0..later { numbers[earlier] < numbers[later] }
+    }
 }
 
 spec fn Subject.has_flipped(self, was: Subject, number: Number, is_live: Bool) -> Bool {
@@ -380,6 +434,7 @@ pub spec fn changed(versions: [Version], change: Change) -> [Version] {
     :set_mode(_) => versions
     :delete(number) => marked(versions, number, false)
     :restore(number) => marked(versions, number, true)
+    :retire => versions.map(version => Version { ..version, is_live: false })
   }
 }
 

@@ -112,7 +112,7 @@ fn run(command: Command) -> Answer {
   match command {
     :submit(subject, request) => {
       submitted = Shared.submit(subject, request)
-      version = match submitted {
+      version: Int? = match submitted {
         :accepted(:version(_, number, _)) => number
         else => Shared.version_concerned(subject, request)
       }
