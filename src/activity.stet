@@ -1,13 +1,22 @@
 // The log of what clients asked to change, and what came of it.
 import logging
 import ./protocol { BadLine }
-import ./schemas { Name }
+import ./schemas { Name, Number }
 import ./state { Answer }
 import ./subjects { Request }
 
-pub fn log_request(subject: Name, version: Int?, request: Request, answer: Answer) {
+// `retired` has the versions that a retirement deleted. They're logged even if it's unconfirmed,
+// since that reply leaves them out, and so does the reply to sending it again.
+pub fn log_request(
+  subject: Name,
+  version: Int?,
+  retired: [Number],
+  request: Request,
+  answer: Answer,
+) {
   concerned: LogLine = if version is some(number) { "{number}" } else { "all" }
   var fields: List<(LogLine, LogLine)> = [("subject", "{subject}"), ("version", concerned)]
+  if not retired.is_empty() { fields.push(("versions", list_in_full(retired))) }
   match answer {
     :accepted(:version(id, _, outcome)) => {
       fields.extend([("id", "{id}"), ("outcome", "{outcome.name}")])
@@ -29,6 +38,17 @@ pub fn log_request(subject: Name, version: Int?, request: Request, answer: Answe
       logging.warn("{describe(request)} {ending}", fields)
     }
   }
+}
+
+// A text that's put in a log line is cut off at 1,000 bytes, so each number is added by itself.
+fn list_in_full(numbers: [Number]) -> LogLine {
+  var listed: LogLine = ""
+  for at, number in numbers {
+    if at > 0 { listed.add(",") }
+    listed.add("{number}")
+  }
+
+  listed
 }
 
 table describe(request: Request) -> LogLine {

@@ -617,13 +617,15 @@ fn retire_nothing() {
   ])
 }
 
+const up_to_1000 = List.filled_by(1_000, at => "{at + 1}")
+
 // `before` is the number of IDs that have been given out.
 fn retire_the_largest_subject(before: Int) {
   expect send("bo", "MODE big none") == "OK none"
   expect pipeline("bo", List.filled_by(1_000, at => "REGISTER big f{at + 1}:int"))
     == List.filled_by(1_000, at => "OK {before + at + 1} {at + 1} added")
   converse("bo", [
-    ("DELETE big all", "OK deleted {List.filled_by(1_000, at => "{at + 1}").join(" ")}"),
+    ("DELETE big all", "OK deleted {up_to_1000.join(" ")}"),
     ("REGISTER big g:int", "ERR too_many_versions"),
   ])
 }
@@ -689,6 +691,63 @@ test "a retirement that the disk has no room for deletes nothing" {
     wait(5s)
     if each(false, true) { restart_after(:kill) }
     expect send("bo", "DELETE orders all") == "OK deleted 1 2"
+  })
+}
+
+test "a retirement is logged with the versions that it deleted, and so is a refusal" {
+  with_server(() => {
+    retire_orders()
+    converse("ann", [
+      ("RESTORE orders 1", "OK 1 1 restored"),
+      ("RESTORE orders 3", "OK 4 3 restored"),
+      ("REGISTER carts last:orders@3", "OK 5 1 added"),
+    ])
+
+    since = checkpoint()
+    for subject in ["nobody", "orders", "carts", "orders", "orders"] {
+      _ = send("ann", "DELETE {subject} all")
+    }
+
+    expect activity_in(since.log_lines()) == [
+      `warn: deletion refused subject="nobody" version=all reply="ERR missing"`,
+      `warn: deletion refused subject="orders" version=all reply="ERR in_use carts 1"`,
+      `info: deletion subject="carts" version=all versions=1 outcome="deleted"`,
+      `info: deletion subject="orders" version=all versions=1,3 outcome="deleted"`,
+      `info: deletion subject="orders" version=all outcome="unchanged"`,
+    ]
+  })
+}
+
+test "the log names all 1,000 versions of the largest subject" {
+  with_server(() => {
+    since = checkpoint()
+    retire_the_largest_subject(0)
+    listed = up_to_1000.join(",")
+    expect since.log_lines().filter(line => line.contains("deletion"))
+      == [`info: deletion subject="big" version=all versions=` + listed + ` outcome="deleted"`]
+  })
+}
+
+test "the log has the versions of a retirement that's unconfirmed, but not of one that isn't saved" {
+  with_server(() => {
+    expect send("ann", "REGISTER orders id:int") == "OK 1 1 added"
+    expect send("ann", "REGISTER orders id:long") == "OK 2 2 added"
+    since = checkpoint()
+    set_disk_fault(:full)
+    expect send("ann", "DELETE orders all") == "ERR not_saved"
+    set_disk_fault(:ok)
+    wait(5s)
+    set_disk_fault(:error)
+    expect send("ann", "DELETE orders all") == "ERR unconfirmed"
+    set_disk_fault(:ok)
+    wait(1m)
+    expect send("ann", "DELETE orders all") == "OK unchanged"
+
+    expect activity_in(since.log_lines()) == [
+      `warn: deletion refused subject="orders" version=all reply="ERR not_saved"`,
+      `warn: deletion unconfirmed subject="orders" version=all versions=1,2 reply="ERR unconfirmed"`,
+      `info: deletion subject="orders" version=all outcome="unchanged"`,
+    ]
   })
 }
 

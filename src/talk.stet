@@ -5,6 +5,7 @@ import server/listener
 import server/wal
 import ./activity
 import ./protocol { Command, max_line_size }
+import ./schemas { Number }
 import ./state { Answer, Shared }
 
 pub const options: listener.Options = listener.Options {
@@ -117,8 +118,9 @@ fn run(command: Command) -> Answer {
         else => Shared.version_concerned(subject, request)
       }
 
+      retired: List<Number> = if submitted is :accepted(:retired(numbers)) { numbers } else { [] }
       answer = once_on_disk(submitted)
-      activity.log_request(subject, version, request, answer)
+      activity.log_request(subject, version, retired, request, answer)
       answer
     }
     :find(query) => once_on_disk(Shared.find(query))
