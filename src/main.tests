@@ -694,6 +694,24 @@ test "a retirement that the disk has no room for deletes nothing" {
   })
 }
 
+test "a version that's registered as its subject is retired is either deleted and listed, or live" {
+  with_server(() => {
+    retire_orders()
+    begin_orders_afresh()
+    (added, retired) = simulate(
+      only: [],
+      () => tasks.all(
+        () => send("cy", "REGISTER orders id:bytes"),
+        () => send("di", "DELETE orders all"),
+      ),
+    )
+    expect added == "OK 6 5 added"
+    expect (retired[..], send("ann", "GET orders latest")[..]) is ("OK deleted 4 5", "ERR missing")
+      | ("OK deleted 4", "OK 6 5 live orders id:bytes")
+    expect send("ann", "GET orders 4") == "ERR deleted"
+  })
+}
+
 test "a retirement is logged with the versions that it deleted, and so is a refusal" {
   with_server(() => {
     retire_orders()
@@ -1250,6 +1268,11 @@ test "whatever cuts a start off, the registry is still there" {
 
 // ## Against the model
 
+// The longer a history is meant to grow, the less often it's retired.
+fn random_deletion(topic: Topic, number: model.Ordinal, highest: Int) -> Step {
+  if Sim.below(highest) == 0 { :retire(topic) } else { :delete(topic, number) }
+}
+
 // Most steps are changes to one subject, so that its history grows long enough to matter.
 fn random_step(highest: Int = 4) -> Step {
   topic: Topic = if Sim.below(4) == 0 { :users } else { :orders }
@@ -1260,7 +1283,7 @@ fn random_step(highest: Int = 4) -> Step {
       b: sim.one_of([model.Slot.absent, :maybe_int, :maybe_string]),
     })
     5 | 6 => :set_mode(topic, sim.one_of(model.Level.all))
-    7 | 8 => :delete(topic, number)
+    7 | 8 => random_deletion(topic, number, highest)
     9 => :restore(topic, number)
     10 => :get(topic, number)
     11 => :latest(topic)
@@ -1342,7 +1365,7 @@ fn random_nested_step(highest: Int) -> Step {
       :register(topic, Shape { a, b: :absent, c: if Sim.below(4) > 0 { link } else { none } })
     }
     6 => :set_mode(topic, sim.one_of(model.Level.all))
-    7..=9 => :delete(topic, number)
+    7..=9 => random_deletion(topic, number, highest)
     10 => :restore(topic, number)
     else => :refs(number)
   }
@@ -1495,5 +1518,44 @@ test "whatever fails while a part is named and deleted, no live version names a 
     expect_one_order_after_replay([opened, closed] + raced)
     expect not send("ann", "GET orders 1").starts_with("OK")
       or send("ann", "GET users 1").starts_with("OK")
+  })
+}
+
+const three_orders: List<Step> = [
+  :register(:orders, narrow),
+  :register(:orders, wide),
+  :register(:orders, Shape { ..wide, b: :maybe_int }),
+]
+
+test "clients that retire, name and restore a subject match some order of the same calls" {
+  with_server(() => {
+    opened = take_turns("opener", three_orders)
+    user = Shape { ..whole, c: Link { topic: :orders, number: 2 } }
+    history = [opened] + simulate(only: [], () => take_turns_at_once([
+      [:retire(:orders), :retire(:orders)],
+      [:register(:users, user), :retire(:users)],
+      [:restore(:orders, 2), :retire(:orders)],
+      [:get(:orders, 1), :get(:orders, 3), :latest(:orders)],
+    ]))
+    expect_all_answered(history)
+    expect_one_order_after_replay(history)
+  })
+}
+
+// This runs many times, with a crash, a power loss, a full disk or a failed sync at each write and
+// sync in turn.
+test "whatever fails, a subject is retired whole or not at all" {
+  with_server(() => {
+    opened = take_turns("opener", three_orders + [:register(:users, narrow)])
+    raced = simulate(() => take_turns_at_once([
+      [:retire(:orders)],
+      [:get(:orders, 1), :get(:orders, 3), :latest(:orders)],
+    ]))
+
+    wait(1m)
+    closed = take_turns("closer", [:set_mode(:users, :off)])
+    expect_all_answered([opened, closed])
+    expect_one_order_after_replay([opened, closed] + raced)
+    expect send("ann", "DELETE orders all") is "OK deleted 1 2 3" | "OK unchanged"
   })
 }

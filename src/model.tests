@@ -14,6 +14,7 @@ pub type Step =
   | register(Topic, Shape)
   | set_mode(Topic, Level)
   | delete(Topic, Ordinal)
+  | retire(Topic)
   | restore(Topic, Ordinal)
   | get(Topic, Ordinal)
   | latest(Topic)
@@ -33,7 +34,7 @@ pub fn Step.among_first_four(self) -> Step {
       c = shape.c.map(link => Link { ..link, number: up_to_four(link.number) })
       :register(topic, Shape { ..shape, c })
     }
-    :set_mode(_, _) | :latest(_) | :get_mode(_) => self
+    :set_mode(_, _) | :retire(_) | :latest(_) | :get_mode(_) => self
   }
 }
 
@@ -70,6 +71,7 @@ pub fn Step.line(self) -> Text {
     :register(topic, shape) => "REGISTER {topic.name} {shape.words()}"
     :set_mode(topic, level) => "MODE {topic.name} {level.word()}"
     :delete(topic, number) => "DELETE {topic.name} {number}"
+    :retire(topic) => "DELETE {topic.name} all"
     :restore(topic, number) => "RESTORE {topic.name} {number}"
     :get(topic, number) => "GET {topic.name} {number}"
     :latest(topic) => "GET {topic.name} latest"
@@ -185,6 +187,7 @@ fn Model.run_unchecked(edit self, step: Step) -> Text {
       "OK {level.word()}"
     }
     :delete(topic, number) => @mark(@find(topic, number) else return "ERR missing", false)
+    :retire(topic) => @retire(topic)
     :restore(topic, number) => @mark(@find(topic, number) else return "ERR missing", true)
     :get(topic, number) => {
       at = @find(topic, number) else return "ERR missing"
@@ -234,6 +237,24 @@ fn Model.mark(edit self, at: Size, is_live: Bool) -> Text {
 
   row.is_live = is_live
   "OK {at + 1} {row.number} {outcome}"
+}
+
+fn Model.retire(edit self, topic: Topic) -> Text {
+  if not @rows.any(row => row.topic == topic) { return "ERR missing" }
+  for user in @rows.filter(row => row.is_live and row.topic != topic) {
+    if user.shape.c is some(link) and link.topic == topic {
+      return "ERR in_use {user.topic.name} {user.number}"
+    }
+  }
+
+  var numbers = ""
+  for edit row in @rows {
+    if row.topic != topic or not row.is_live { continue }
+    row.is_live = false
+    numbers.add(" {row.number}")
+  }
+
+  if numbers.is_empty() { "OK unchanged" } else { "OK deleted{numbers}" }
 }
 
 fn Model.show(self, at: Size) -> Text {
