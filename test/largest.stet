@@ -61,5 +61,9 @@ fn main() {
   expect_prompt_reply(reader, "ID 999", "OK 999 999 deleted {subject} {schema(999)}")
   expect_prompt_reply(reader, "GET varied 1000", "ERR deleted")
   expect_prompt_reply(reader, "REGISTER another id:int", "OK 2001 1 added")
+
+  up_to_998 = List.filled_by(998, at => "{at + 1}").join(" ")
+  expect_prompt_reply(reader, "DELETE {subject} all", "OK deleted {up_to_998} 1000")
+  expect_prompt_reply(reader, "DELETE varied all", "OK deleted {up_to_998} 999")
   _ = exec.stop(second, :term, 10s)
 }

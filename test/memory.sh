@@ -38,4 +38,6 @@ expect_reply 'MODE another full' 'ERR not_saved'
 expect_reply 'MODE small full' 'OK full'
 expect_reply 'DELETE small 1' 'OK 1 1 deleted'
 expect_reply 'REGISTER small id:int' 'OK 1 1 restored'
+expect_reply 'DELETE small all' 'OK deleted 1'
+expect_reply 'RESTORE small 1' 'OK 1 1 restored'
 expect_reply 'ID 1' 'OK 1 1 live small id:int'

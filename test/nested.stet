@@ -1,7 +1,8 @@
 // Runs each command on subjects of 1,000 versions that are as full of references as the limits
 // allow, with names of 128 bytes. In one, each version has 100 chains that are 10 deep, and no two
 // neighbors name the same chain in a field. In the other, each has 500 references, in fields that
-// it shares with just one other version.
+// it shares with just one other version. Last, it retires a subject whose versions are named half
+// a million times.
 import exec
 import net
 import ./support/server
@@ -71,6 +72,27 @@ fn fill(socket: net.Conn, subject: Str, before: Int, schema: fn(Int) -> Text) {
   ])
 }
 
+// Once the users are deleted, retiring the parts has to pass over every one of their references.
+fn retire_parts_and_users(socket: net.Conn, before: Int) {
+  (parts, users) = (long_name("parts", 0), long_name("users", 0))
+  for n in 1..=1_000 {
+    server.expect_reply(socket, "REGISTER {parts} f{n}:int?", "OK {before + n} {n} added")
+  }
+
+  server.expect_reply(socket, "MODE {users} none", "OK none")
+  for n in 1..=1_000 {
+    fields = List.filled_by(500, at => "f{at}:{parts}@{1 + (n + at) % 1_000}").join(" ")
+    server.expect_reply(socket, "REGISTER {users} {fields}", "OK {before + 1_000 + n} {n} added")
+  }
+
+  all_deleted = "OK deleted {List.filled_by(1_000, at => "{at + 1}").join(" ")}"
+  expect_prompt_replies(socket, [
+    ("DELETE {parts} all", "ERR in_use {users} 1"),
+    ("DELETE {users} all", all_deleted),
+    ("DELETE {parts} all", all_deleted),
+  ])
+}
+
 fn main() {
   server.init()
   first = server.start()
@@ -94,5 +116,6 @@ fn main() {
       "ERR too_many_fields",
     ),
   ])
+  retire_parts_and_users(server.connect(), 2_909)
   _ = exec.stop(second, :term, 10s)
 }
