@@ -1,6 +1,7 @@
 // Runs each command on the largest subject that the limits allow: 1,000 versions of 1,000 fields,
-// with names of 128 bytes. In one subject the versions differ only in their last field, so that no
-// comparison ends early. In another they have no field in common, which takes the most memory.
+// with names of 128 bytes. In one subject the versions differ in just one field, so that no check
+// of compatibility ends early. In another they have no field in common, which takes the most
+// memory.
 import exec
 import net
 import ./support/server
@@ -11,7 +12,7 @@ fn field(number: Int) -> Text { "{"{number}".pad_start(128, 'f')}:string?" }
 
 const shared_fields = List.filled_by(999, field).join(" ")
 
-fn schema(version: Int) -> Text { "{shared_fields} {field(1_000 + version)}" }
+pub fn schema(version: Int) -> Text { "{shared_fields} {field(1_000 + version)}" }
 
 // Other clients wait while a command runs, so none may take long.
 fn expect_prompt_reply(socket: net.Conn, request: Str, expected: Str) {
@@ -22,13 +23,18 @@ fn expect_prompt_reply(socket: net.Conn, request: Str, expected: Str) {
   if elapsed > 5s { panic("that's too slow") }
 }
 
-fn main() {
+// With its own field first, a version is told from the others at once, so the subject is quick to
+// fill. slow/largest.stet has that field last.
+fn main() { run(version => "{field(1_000 + version)} {shared_fields}") }
+
+// `filler` gives the first 999 versions.
+pub fn run(filler: fn(Int) -> Text) {
   server.init()
   first = server.start()
   writer = server.connect()
   server.expect_reply(writer, "MODE {subject} none", "OK none")
   for n in 1..1_000 {
-    server.expect_reply(writer, "REGISTER {subject} {schema(n)}", "OK {n} {n} added")
+    server.expect_reply(writer, "REGISTER {subject} {filler(n)}", "OK {n} {n} added")
   }
 
   for (request, reply) in [
@@ -56,9 +62,9 @@ fn main() {
   second = server.start()
   reader = server.connect()
   expect_prompt_reply(reader, "MODE {subject}", "OK full")
-  expect_prompt_reply(reader, "ID 500", "OK 500 500 live {subject} {schema(500)}")
+  expect_prompt_reply(reader, "ID 500", "OK 500 500 live {subject} {filler(500)}")
   expect_prompt_reply(reader, "GET {subject} latest", "OK 1000 1000 live {subject} {schema(1_000)}")
-  expect_prompt_reply(reader, "ID 999", "OK 999 999 deleted {subject} {schema(999)}")
+  expect_prompt_reply(reader, "ID 999", "OK 999 999 deleted {subject} {filler(999)}")
   expect_prompt_reply(reader, "GET varied 1000", "ERR deleted")
   expect_prompt_reply(reader, "REGISTER another id:int", "OK 2001 1 added")
 
