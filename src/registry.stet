@@ -90,9 +90,14 @@ pub fn Registry.decide(self, name: Name, request: Request) -> Decision {
   decision
 }
 
-// Of the live versions that name this one directly, returns the one with the lowest ID.
+// Of the live versions that name this one directly, returns the one with the lowest ID. Those of
+// the `ignored` subject are left out.
 fn Registry.first_live_user(self, named: Reference, ignored: Name? = none) -> Reference? {
-  claim if result is some(user) { @is_first_user(user, named) } else { @is_unused(named) }
+  claim if result is some(user) {
+    @is_first_user(user, named, ignored)
+  } else {
+    @is_unused(named, ignored)
+  }
 
   for id in @users.of(named) {
     place = @places.get(id - 1) else panic("only stored versions are listed as users")
@@ -105,6 +110,14 @@ fn Registry.first_live_user(self, named: Reference, ignored: Name? = none) -> Re
 // The same for any of these versions of a subject that's being retired. Its own don't count as
 // users, since they're all deleted together.
 fn Registry.first_outside_user(self, name: Name, numbers: [Number]) -> Reference? {
+  proved require subjects.lists_live(numbers, @subject(name).versions)
+
+  claim if result is some(user) {
+    @is_first_outside_user(user, name)
+  } else {
+    @is_unused_outside(name)
+  }
+
   numbers
     .filter_map(number => @first_live_user(Reference { subject: name, number }, ignored: name))
     .min_by(user => references.follow(@subjects, user).id)
@@ -173,30 +186,57 @@ spec fn keeps_modes(catalog: Catalog) -> Bool {
 
 pub spec fn Registry.is_safe(self, name: Name, change: Change) -> Bool {
   @subject(name).is_safe(@subjects, change)
-    and if change is :delete(number) { @is_unused(Reference { subject: name, number }) }
+    and (if change is :delete(number) { @is_unused(Reference { subject: name, number }, none) })
+    and if change is :retire { @is_unused_outside(name) }
 }
 
 pub spec fn Registry.is_true_refusal(self, name: Name, request: Request, refusal: Refusal) -> Bool {
   opaque
   if refusal is :in_use(user) {
-    request is :delete(number) and @is_first_user(user, Reference { subject: name, number })
+    (request is :delete(number) and @is_first_user(user, Reference { subject: name, number }, none))
+      or (request is :retire and @is_first_outside_user(user, name))
   } else {
     @subject(name).is_true_reason(@subjects, request, refusal)
   }
 }
 
-spec fn Registry.is_unused(self, named: Reference) -> Bool {
-  every user: Reference { not references.is_live_user(@subjects, user, named) }
+spec fn Registry.is_unused(self, named: Reference, ignored: Name?) -> Bool {
+  every user: Reference { not @is_counted_user(user, named, ignored) }
 }
 
 // Of the live versions that name the other directly, `user` has the lowest ID.
-spec fn Registry.is_first_user(self, user: Reference, named: Reference) -> Bool {
-  references.is_live_user(@subjects, user, named) and every other: Reference {
-    if references.is_live_user(@subjects, other, named) {
-      references.find(@subjects, user) is some(first)
-        and references.find(@subjects, other) is some(later)
-        and first.id <= later.id
-    }
+spec fn Registry.is_first_user(self, user: Reference, named: Reference, ignored: Name?) -> Bool {
+  @is_counted_user(user, named, ignored) and every other: Reference {
+    if @is_counted_user(other, named, ignored) { @is_no_newer(user, other) }
+  }
+}
+
+spec fn Registry.is_counted_user(self, user: Reference, named: Reference, ignored: Name?) -> Bool {
+  user.subject != ignored and references.is_live_user(@subjects, user, named)
+}
+
+spec fn Registry.is_no_newer(self, user: Reference, other: Reference) -> Bool {
+  references.find(@subjects, user) is some(first)
+    and references.find(@subjects, other) is some(later)
+    and first.id <= later.id
+}
+
+spec fn Registry.is_unused_outside(self, name: Name) -> Bool {
+  every user: Reference { not is_outside_user(@subjects, user, name) }
+}
+
+// Of the live versions of other subjects that name a live one of this, `user` has the lowest ID.
+spec fn Registry.is_first_outside_user(self, user: Reference, name: Name) -> Bool {
+  is_outside_user(@subjects, user, name) and every other: Reference {
+    if is_outside_user(@subjects, other, name) { @is_no_newer(user, other) }
+  }
+}
+
+spec fn is_outside_user(catalog: Catalog, user: Reference, name: Name) -> Bool {
+  user.subject != name and any named: Reference {
+    named.subject == name
+      and references.is_live(catalog, named)
+      and references.is_live_user(catalog, user, named)
   }
 }
 
@@ -320,6 +360,10 @@ proof fn step_leaves_none_dangling(after: Catalog, before: Catalog, name: Name, 
     every user: Reference {
       not references.is_live_user(before, user, Reference { subject: name, number })
     }
+  }
+
+  require if change is :retire {
+    every user: Reference { not is_outside_user(before, user, name) }
   }
 
   claim references.none_dangle(after)

@@ -78,7 +78,15 @@ pub fn State.submit(edit self, subject: Name, request: Request) -> Answer {
     references.is_within_limits((old @registry).subjects, schema)
   }
 
-  // **Rule 7.** A request that's accepted changes nothing else, in its own subject or in any other.
+  // **Rule 12.** After a retirement, either none of the subject's versions is live, or they're all
+  // as they were.
+  claim if request is :retire {
+    (every version in @registry.subject(subject).versions { not version.is_live })
+      or identical(@registry.subject(subject), was)
+  }
+
+  // **Rules 7 and 13.** A request that's accepted changes nothing else, in its own subject or in
+  // any other.
   claim if result is :accepted(receipt) { @registry.subject(subject).differs_only_by(was, receipt) }
   claim every other: Name {
     other == subject or identical(@registry.subject(other), (old @registry).subject(other))

@@ -152,6 +152,8 @@ fn Subject.decide_retire(self) -> Decision {
 
   var live = List<Number>()
   for at, version in @versions {
+    invariant lists_live(live, @versions[..at])
+
     if version.is_live { live.push(at + 1) }
   }
 
@@ -405,7 +407,7 @@ spec fn Subject.has_deleted(self, was: Subject, numbers: [Number]) -> Bool {
     }
 }
 
-spec fn lists_live(numbers: [Number], versions: [Version]) -> Bool {
+pub spec fn lists_live(numbers: [Number], versions: [Version]) -> Bool {
   (every number in numbers {
     versions.get(number - 1) is some(version) and version.is_live
   })
