@@ -5,7 +5,7 @@ A TCP server that keeps the versions of each subject's schema, and refuses a cha
     tmp/main --init --data data                     # once, to create the registry
     tmp/main --listen 127.0.0.1:7000 --data data
 
-Only `--init` creates a registry. It makes the folder if need be, prints a line once the empty journal is on disk, and exits. It refuses a folder that already has a journal, even a damaged one, and can't be given with `--listen`. If it's cut off, run it again, and if that finds a journal, start the server. A start on a folder that's missing, or whose journal files are absent or empty, is refused and changes nothing, so a mistyped path or an unmounted volume can't give out old IDs again. Folders from earlier builds need no `--init`. Once this build has added a version, even a flat one, a build from before lists and references takes the journal for damaged, so keep a backup if you may go back.
+Only `--init` creates a registry. It makes the folder if need be, prints a line once the empty journal is on disk, and exits. It refuses a folder that already has a journal, even a damaged one, and can't be given with `--listen`. If it's cut off, run it again, and if that finds a journal, start the server. A start on a folder that's missing, or whose journal files are absent or empty, is refused and changes nothing, so a mistyped path or an unmounted volume can't give out old IDs again. Folders from earlier builds need no `--init`. Once this build has added a version, even a flat one, a build from before lists and references takes the journal for damaged. So does a build from before `DELETE subject all`, once that has deleted anything. Keep a backup if you may go back.
 
 There's no sign-in and no TLS, so listen only where every client is trusted. Registrations, refusals, mode changes, deletions and restores are logged to standard error. SIGTERM stops the server cleanly.
 
@@ -43,14 +43,15 @@ A request is one line of words, and its reply is one line. Requests may be pipel
 | `MODE subject` | `OK mode` | Any subject is `backward` until it's set, even one with no versions |
 | `MODE subject mode` | `OK mode` | `none`, `backward`, `forward` or `full` |
 | `DELETE subject version` | `OK id version deleted` or `unchanged` | |
+| `DELETE subject all` | `OK deleted version…` or `OK unchanged` | Retires the subject, by deleting all its live versions at once, or none if it's refused. The reply lists those that it deleted, in rising order, and each can be restored by itself. The subject keeps its mode, and can take new versions |
 | `RESTORE subject version` | `OK id version restored` or `unchanged` | |
 
 | `ERR …` | Meaning |
 |-|-|
 | `incompatible older newer field` | Those two versions would break the mode in that field, which is a path such as `items/qty` if it's inside a reference. A new schema goes by the number that it would have had |
-| `missing`, `deleted` | There's no such version, or it's deleted |
+| `missing`, `deleted` | There's no such version, or it's deleted. For `DELETE subject all`, the subject has no versions |
 | `missing_reference subject version`, `deleted_reference subject version` | The schema that's being registered or restored names that version, which doesn't exist, or is deleted |
-| `in_use subject version` | That live version names the one that's being deleted. If several do, it's the one with the lowest ID |
+| `in_use subject version` | That live version names the one that's being deleted. If several do, it's the one with the lowest ID. For `DELETE subject all`, only other subjects' versions count, so delete those first |
 | `too_many_fields`, `too_deep` | The schema has over 1,000 fields or 10 levels, counting those in its references |
 | `too_many_versions` | The subject has 1,000 versions, counting deleted ones |
 | `not_saved` | The disk or the memory is full, or the disk is failing. Nothing was changed |
@@ -83,8 +84,9 @@ The rules:
 - No two versions have the same ID. No change, live or replayed, removes a version or alters its ID, number or schema.
 
 A request, once it has been parsed, and unless its reply is `unconfirmed`:
-- A change is accepted unless the reason that's given is true. If it's `incompatible`, the two versions that are named really would break the mode, in the field at that path, and no reference or limit stood in the way. If it's `in_use`, the version that's named has the lowest ID of the live ones that name this one. If it's `not_saved`, the journal refused it, or it needed a new version or subject when memory was full.
+- A change is accepted unless the reason that's given is true. If it's `incompatible`, the two versions that are named really would break the mode, in the field at that path, and no reference or limit stood in the way. If it's `in_use`, the version that's named has the lowest ID of the live ones that name this one, or for a retirement, of those in other subjects that name any of this one's live versions. If it's `not_saved`, the journal refused it, or it needed a new version or subject when memory was full.
 - A change that's accepted has been carried out, and its answer says truly whether a version was added, deleted, restored or unchanged. It has changed no other version, mode or subject. One that's refused or not saved has changed nothing.
+- A retirement that's accepted leaves none of the subject's versions live, and its answer lists just those that were, in rising order. It changes no mode and no other subject. It's one record of the journal, so a replay has all of it or none.
 - A version that's added has at most 1,000 fields and 10 levels, counting those in its references.
 - Registering a schema that the subject already has never gives a new ID or number. Asking for what's already so, as by registering a live schema again, is accepted and changes nothing.
 - A fetch finds the version that was asked for, including `latest`, and is only refused if that's missing or deleted.
@@ -117,7 +119,7 @@ At each start, replay checks that every record can come next, so that a new vers
 - The limits on connections: the idle time, the time and size of a line, and `busy`.
 - That `--init` is on disk when it says so, that a crash during it needs no repair, and that it's safe beside another `--init` or a start.
 - The options, the exit codes, and that other users can't read the journal.
-- The largest sizes, and running out of memory. On a subject of a million fields, flat or 10 deep, the slowest command took about 0.2 s, during which other clients wait.
+- The largest sizes, and running out of memory. On a subject of a million fields, flat or 10 deep, the slowest command took about 0.2 s, during which other clients wait. Retiring 1,000 versions took about 1 ms, or 30 ms if deleted versions named them half a million times.
 
 ## The code
-In src/, `schemas`, `compatibility`, `nesting`, `one_pass`, `history`, `subjects` and `registry` hold the rules, each building on those before, and do no I/O. `references` follows a reference into any subject, and `users` lists the versions that name each one. `state` joins them to the journal, and `journal` says what its entries mean, for the proofs alone. `data_folder` opens the journal or creates it. `protocol`, `talk` and `activity` parse, answer and log requests. NOTES.md has the rules that must always hold, and the answers to what SPEC.md leaves open.
+In src/, `schemas`, `compatibility`, `nesting`, `one_pass`, `history`, `subjects` and `registry` hold the rules, each building on those before, and do no I/O. `references` follows a reference into any subject, and `users` lists the versions that name each one. `state` joins them to the journal, and `journal` says what its entries mean, for the proofs alone. `data_folder` opens the journal or creates it. `protocol`, `talk` and `activity` parse, answer and log requests. NOTES.md has the rules that must always hold, and the answers to what SPEC.md leaves open. The scripts in test/ run the built program, and so does the one in slow/, which is run by hand.
