@@ -78,36 +78,39 @@ Under `backward`, each live version has to read the records of **all** earlier l
 
 ## What's proved
 The rules:
-- Two schemas count as compatible just when the reader accepts whatever the writer may put in each field, including the fields of the records that they both hold, at any depth.
-- If every pair of live versions satisfies its subject's mode at every depth, no live version names a deleted or missing one, and no subject has a schema twice, then that's still so after any request, and after a replay of that registry's journal. It's so for an empty registry.
+- Two schemas count as compatible just when the reader accepts whatever the writer may put in each field, at any depth.
+- In a registry that began empty, after any requests and replays, every pair of live versions satisfies its subject's mode, no live version names a deleted one, and no subject has a schema twice.
 - No version, even a deleted one, names one that doesn't exist.
 - No two versions have the same ID. No change, live or replayed, removes a version or alters its ID, number or schema.
 
 A request, once it has been parsed, and unless its reply is `unconfirmed`:
-- A change is accepted unless the reason that's given is true. If it's `incompatible`, the two versions that are named really would break the mode, in the field at that path, and no reference or limit stood in the way. If it's `in_use`, the version that's named has the lowest ID of the live ones that name this one, or for a retirement, of those in other subjects that name any of this one's live versions. If it's `not_saved`, the journal refused it, or it needed a new version or subject when memory was full.
+- A change is only refused for a reason that's true:
+  - `incompatible`: those two versions really would break the mode in that field, and no reference or limit stood in the way.
+  - `in_use`: that version is live, and names one that would be deleted. Of those that do, it has the lowest ID. For a retirement, only other subjects' versions count.
+  - `not_saved`: the journal refused the change, or it needed a new version or subject when memory was full.
 - A change that's accepted has been carried out, and its answer says truly whether a version was added, deleted, restored or unchanged. It has changed no other version, mode or subject. One that's refused or not saved has changed nothing.
 - A retirement that's accepted leaves none of the subject's versions live, and its answer lists just those that were, in rising order. It changes no mode and no other subject. It's one record of the journal, so a replay has all of it or none.
 - A version that's added has at most 1,000 fields and 10 levels, counting those in its references.
 - Registering a schema that the subject already has never gives a new ID or number. Asking for what's already so, as by registering a live schema again, is accepted and changes nothing.
 - A fetch finds the version that was asked for, including `latest`, and is only refused if that's missing or deleted.
-- `REFS` lists just the versions that are named by the one asked for or by another in the list, once each, with their own IDs and in that order. It's only refused if there's no such ID.
+- `REFS` lists just the versions that the one asked for reaches at any depth, once each, with their IDs and in order of ID. It's only refused if there's no such ID.
 
 The journal:
-- A change is made only after the journal has taken that very change, and nothing else writes to the journal.
-- Given the records that a server has journaled, in order, a replay accepts them all, and rebuilds the same IDs, numbers, schemas, modes and deletions. That covers encoding and decoding the records, and any number of restarts. It takes two maps with the same entries in the same order to be the same.
-- An answer about the registry is given only after a wait for the journal's sync has succeeded, and that wait is for all that had been journaled when the answer was worked out.
+- A change is made only after the journal has taken that very change, and nothing else adds a record to it.
+- Replaying a server's records in order rebuilds the same IDs, numbers, schemas, modes and deletions, over any number of restarts. That includes encoding and decoding them. That the files keep every record, and give them all back after a crash, is only tested.
+- An answer about the registry is given only once the journal reports that every change so far is on disk.
 
 The data folder:
-- A registry is only created with `--init` and without `--listen`.
-- A start only opens the journal after it has looked at the folder's two journal files and judged that one was begun. Two empty files are never judged so.
-- `--init` only writes or removes a file after it has taken a lock, and then judged that no journal was begun in the folder and that neither file is locked. A file that was read as longer than 16 bytes, as any with a record is, always counts as a journal.
+- Only `--init`, without `--listen`, sets out to create a registry. A start only opens the journal once it has judged that the folder has one, and two empty journal files never count as one.
+- `--init` only writes or removes a file once it has taken a lock, and then judged that the folder has no journal and that neither journal file is in use. A journal file of over 16 bytes, as any with a record is, always counts as a journal.
 
-Reading those files is only tested, and so is that the judgment agrees with the journal library's in other cases. A look can't see what's done to the files just after it, so don't remove or replace them while a server is starting.
+Reading the two files is only tested, and so is judging those of 1 to 16 bytes, which an interrupted `--init` can leave. So it's only partly proved that a start never begins a new journal. Don't remove or replace the files while a server is starting, since it can't see what's done just after it looks.
 
 A connection:
-- Only a line that has ended in a newline is run, and only once. Its reply is made from the registry's answer to that very command, or is `unconfirmed` if the wait for the sync failed. Each line's reply is handed to the connection before the next line is read, and sent before a later request waits for the disk.
+- Only a line that has ended in a newline is run, and only once. Its reply is made from the registry's answer to that very command, or is `unconfirmed` if the wait for the disk failed.
+- Replies go out in order, and none is held back while a later request waits for the disk.
 
-No index, sum or contract in this program's own code can fail. It isn't proved that following references ends, or that the three lookups which panic if a stored reference leads nowhere always succeed. The proofs take Stet's libraries on trust, including the journal's files and the sockets.
+No index, sum or contract in this program's own code can fail. It isn't proved that following references ends, or that three lookups of stored references always succeed, and a failure there could end the server. The proofs take Stet's libraries on trust, including the journal's files and the sockets. The proof about replay also assumes that two maps with the same entries in the same order behave alike.
 
 ## What's checked at run time
 At each start, replay checks that every record can come next, so that a new version has the next ID and number and names only earlier versions, and the server won't serve otherwise. It doesn't judge compatibility, the limits or what's in use again.
