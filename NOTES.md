@@ -1,7 +1,7 @@
 # Notes
 
 ## Open questions
-- Should a subject that another subject still uses be retired? The ticket says that `DELETE subject all` deletes every live version, and doesn't mention references, but that would break rule 11, and deleting the users too would break rule 13. So for now it's refused with `ERR in_use`, and nothing is deleted.
+None.
 
 ## Rules that must always hold
 1. Any two live versions of a subject satisfy its mode at every depth, so a reader that the mode protects never meets a record that it can't read. No registration, restore or change of mode gets around that.
@@ -31,7 +31,7 @@
 - A reference's version is read as `GET` reads one, so `item@01` is `item@1`, which is how a fetch shows it. A number that `GET` would call bad gets `ERR bad_field`.
 - A list counts as one field and adds no depth, though a list of references counts all that its reference holds, once.
 - A version that's named by a later one of its own subject is in use like any other, so it can't be deleted by itself. That doesn't stop `DELETE subject all`, which deletes both.
-- A retirement is refused while a live version of another subject names one of its versions. Of all those, `in_use` gives the one with the lowest ID, whichever version it names.
+- A retirement is refused, and deletes nothing, while a live version of another subject names one of its versions, even if the two subjects name each other. Of all those versions, `in_use` gives the one with the lowest ID, whichever version it names.
 - A schema that's over 1,000 fields only through its references is logged as a refused registration, and one with over 1,000 of its own as a badly written line.
 - Deleted versions aren't history, so they block neither a registration nor a tighter mode. Newer readers may be unable to read the records that were written with them.
 - A service that registers its schema at startup can undo a deletion (rule 3).

@@ -668,6 +668,19 @@ test "a subject can't be retired while another's live version names it, and noth
   })
 }
 
+test "of two subjects that name each other, neither can be retired until one lets go" {
+  with_server(() => converse("ann", [
+    ("REGISTER a x:int", "OK 1 1 added"),
+    ("REGISTER b y:a@1", "OK 2 1 added"),
+    ("REGISTER a x:int z:b@1?", "OK 3 2 added"),
+    ("DELETE a all", "ERR in_use b 1"),
+    ("DELETE b all", "ERR in_use a 2"),
+    ("DELETE a 2", "OK 3 2 deleted"),
+    ("DELETE b all", "OK deleted 1"),
+    ("DELETE a all", "OK deleted 1"),
+  ]))
+}
+
 test "a subject's own references don't stop it from being retired" {
   with_server(() => converse("ann", [
     ("REGISTER node id:int", "OK 1 1 added"),
