@@ -19,6 +19,8 @@ There's no sign-in and no TLS, so listen only where every client is trusted. Reg
 
 The journal is never compacted. To back it up, stop the server and copy the data folder. After a crash, a journal whose end is cut short or damaged still starts unattended, since that can't be told from an interrupted write. So does such a copy, if it was made while the server ran. The IDs that were lost then go to other schemas.
 
+A start after a crash may have to copy the journal, so keep as much disk space free as the data folder takes, and 1 MB more, besides what new changes need. Without it the server starts, and logs how much to free. Until there's room, fetches get `ERR unconfirmed`, since they might show an ID that's then lost, and changes get that or `ERR not_saved`. Nothing is lost, and there's no need to restart: it keeps trying, and recovers by itself within about half a minute of your making room.
+
 The registry is kept in memory, and may fill 70% of the limit, which is `STET_MEMORY` (as in `STET_MEMORY=2G`), or else the container's or the machine's memory. When memory is full, connections may be reset or get `ERR busy`, though nothing that was confirmed is lost. To avoid that, leave 1 MB of that 70% free for each client that may send or fetch a large schema at the same time. A schema of the largest size takes about 0.2 MB, so 256 MB is enough for 600 of them and 50 such clients.
 
 ## The protocol

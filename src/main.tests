@@ -1000,6 +1000,26 @@ test "a change that the disk has no room for isn't made, and fetches go on" {
   })
 }
 
+test "a start after a crash shows no ID until the disk has room, and then recovers by itself" {
+  with_server(() => {
+    expect pipeline("ann", List.filled_by(199, at => "REGISTER s{at + 1} id:int"))
+      == List.filled_by(199, at => "OK {at + 1} 1 added")
+
+    // A journal that has come to rest needs no copy, so the kill has to come during a change.
+    set_disk_fault(:slow(1s))
+    expect write_bytes("ann", "REGISTER s200 id:int\n", 100ms).bytes().is_empty()
+    kill()
+    set_disk_fault(:full)
+    start([])
+    converse("bo", [("ID 1", "ERR unconfirmed"), ("REGISTER early id:int", "ERR not_saved")])
+
+    wait(each(0s, 4m))
+    set_disk_fault(:ok)
+    wait(35s)
+    converse("cy", [("ID 1", "OK 1 1 live s1 id:int"), ("REGISTER next id:int", "OK 201 1 added")])
+  })
+}
+
 test "nobody is shown an ID that isn't on disk yet" {
   with_server(() => {
     expect send("ann", "REGISTER orders id:int") == "OK 1 1 added"
