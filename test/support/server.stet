@@ -1,6 +1,7 @@
 // Starts and calls the built server. A script runs in an empty folder, with the program's path in
 // PROGRAM and a free port in PORT.
 import exec
+import io
 import net
 import settings
 import server/listener
@@ -16,7 +17,9 @@ pub fn command() -> exec.Command {
   with_arguments(["--listen", "127.0.0.1:{port()}", "--data", "data"])
 }
 
+// Replaces any registry that the script made earlier.
 pub fn init() {
+  io.remove_tree("data")
   :started(child) =
     exec.start(with_arguments(["--init"]), exec.Start {}) else panic("--init didn't start")
   if exec.wait_for_end(child) is not :exited(0) { panic("--init failed") }
@@ -30,12 +33,37 @@ pub fn start() -> exec.Child {
   child
 }
 
+// The same with a memory limit, in MiB. The only other way for it to go is that the start is refused
+// for lack of memory, and says so.
+pub fn try_start_under(limit: Int) -> exec.Child? {
+  options = exec.Start {
+    output: :pipe,
+    error: :file("log", :truncate),
+    settings: [exec.any_env("STET_MEMORY", "{limit}M")],
+  }
+
+  :started(child) = exec.start(command(), options) else panic("the server didn't start")
+  if Exec.stream(child, :output)?.next() is not none { return child }
+
+  if exec.wait_for_end(child) is not :exited(1) { panic("wrong exit code under {limit}M") }
+  if not io.read_text("log").contains("raise STET_MEMORY") { panic("it didn't say what to do") }
+  none
+}
+
+pub fn start_under(limit: Int) -> exec.Child {
+  try_start_under(limit) else panic("the start under {limit}M was refused")
+}
+
 pub fn connect() -> net.Conn { net.connect("127.0.0.1", port()) }
 
-pub fn expect_reply(socket: net.Conn, request: Str, expected: Str) {
+pub fn ask(socket: net.Conn, request: Str) -> Text {
   var connection = listener.wrap_outgoing(socket.id(), 60s)
   connection.send("{request}\n")
-  reply = connection.read_line(1 << 20).utf8_lossy()
+  connection.read_line(1 << 20).utf8_lossy()
+}
+
+pub fn expect_reply(socket: net.Conn, request: Str, expected: Str) {
+  reply = ask(socket, request) catch e { panic("{request.first_bytes(80)} got no reply: {e}") }
   if reply != expected {
     panic("{request.first_bytes(80)} gave {reply.first_bytes(80)}")
   }
