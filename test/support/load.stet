@@ -46,3 +46,12 @@ pub fn busy_spell(client_count: Size, length: Duration, last: Int, request: fn(I
 
   _ = tasks.sleep(5s)
 }
+
+// More clients than the server has room for, with the longest lines and replies. It changes nothing.
+pub fn worst_spell(last: Int) {
+  busy_spell(200, 3s, last, id => match Random.below(3) {
+    0 => "ID {id}"
+    1 => "REGISTER s{id} {large} one_too_many:int"
+    else => "REGISTER s{id}{" a".repeat(131_000)}"
+  })
+}
