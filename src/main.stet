@@ -11,6 +11,7 @@ import tasks
 import server/listener
 import server/wal
 import ./data_folder
+import ./memory
 import ./registry
 import ./state { Shared, State }
 import ./talk
@@ -46,6 +47,7 @@ fn serve(address: net.Address) -> Bool {
 fn run_server(address: net.Address, folder: Path) {
   claim data_folder.create_registry never called
 
+  memory.check_limit()
   var replayed = State.new()
   var journal = data_folder.open_journal(folder, record => {
     // Every record is replayed, and the journal is told if one is refused.

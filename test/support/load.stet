@@ -27,7 +27,9 @@ pub fn fill(fields: Str, first: Int = 1, last: Int = 1_000_000) -> Int {
 pub fn expect_to_fetch(fields: Str, first: Int, last: Int) {
   if last < first { panic("nothing was registered") }
   socket = server.connect()
-  for id in first..=last { server.expect_reply(socket, "ID {id}", "OK {id} 1 live s{id} {fields}") }
+  for id in first..=last {
+    server.expect_reply(socket, "ID {id}", "OK {id} 1 live s{id} {fields}")
+  }
 }
 
 // Each client keeps sending requests about the IDs up to `last`, and connects again when it's reset
@@ -47,7 +49,8 @@ pub fn busy_spell(client_count: Size, length: Duration, last: Int, request: fn(I
   _ = tasks.sleep(5s)
 }
 
-// More clients than the server has room for, with the longest lines and replies. It changes nothing.
+// More clients than the server has room for, with the longest lines and replies. It changes
+// nothing.
 pub fn worst_spell(last: Int) {
   busy_spell(200, 3s, last, id => match Random.below(3) {
     0 => "ID {id}"

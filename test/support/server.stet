@@ -33,8 +33,8 @@ pub fn start() -> exec.Child {
   child
 }
 
-// The same with a memory limit, in MiB. The only other way for it to go is that the start is refused
-// for lack of memory, and says so.
+// The same with a memory limit, in MiB. The only other way for it to go is that the start is
+// refused for lack of memory, and says so.
 pub fn try_start_under(limit: Int) -> exec.Child? {
   options = exec.Start {
     output: :pipe,
