@@ -21,5 +21,15 @@ pub fn fill_and_restart(limit: Int, fields: Str) {
 
 fn main() {
   fill_and_restart(smallest_limit, load.large)
-  fill_and_restart(smallest_limit, load.schema(513, 17))
+
+  // Tables and texts have the most spare room just past a power of two. slow/memory.stet has the
+  // small schemas, which take long to fill the memory.
+  for (field_count, name_size) in [(513, 17), (257, 3), (129, 65), (65, 33)] {
+    fill_and_restart(smallest_limit, load.schema(field_count, name_size))
+  }
+
+  (field_count, name_size) = (100 + Random.below(901), 3 + Random.below(126))
+  limit = smallest_limit + Random.below(32)
+  Log.line("trying {field_count} fields with names of {name_size} bytes under {limit}M")
+  fill_and_restart(limit, load.schema(field_count, name_size))
 }
