@@ -18,6 +18,7 @@ None.
 12. A subject is retired whole or not at all. No client ever sees it half done, even after a crash.
 13. Retiring a subject changes no other subject, and no mode.
 14. A server that says it's listening has the memory to give a lone client any schema that it holds, also after a busy spell.
+15. A registry that filled up under an allowed limit starts again under that limit, even after a crash, with every ID.
 
 ## Other rules
 - A data folder holds no registry if it's missing, or if each of its two journal files is absent, empty, or no more than an interrupted `--init` leaves. A start on it exits with 5, and creates and changes nothing.
