@@ -1,6 +1,6 @@
 // A start either has the memory to serve its registry, or is refused and loses nothing.
 import exec
-import ./support/load { large }
+import ./support/load { large, smallest_limit }
 import ./support/server
 
 fn try_each_limit() {
@@ -9,9 +9,9 @@ fn try_each_limit() {
   if load.fill(large, last: 400) != 400 { panic("they should fit") }
   _ = exec.stop(first, :term, 10s)
 
-  if server.try_start_under(64) is not none { panic("it can't serve that much under 64M") }
   for limit in 16..=120 by 8 {
     child = server.try_start_under(limit) else continue
+    if limit <= 64 { panic("it can't serve that much under {limit}M") }
     load.expect_to_fetch(large, 1, 400)
     _ = exec.stop(child, :term, 10s)
   }
@@ -22,4 +22,27 @@ fn try_each_limit() {
   _ = exec.stop(last, :term, 10s)
 }
 
-fn main() { try_each_limit() }
+// A server has the least to spare under the lowest limit at which it starts, and all the more if
+// that's near the smallest limit.
+fn try_the_tightest_limit() {
+  longest = load.schema(1_000, 128, "[string]?")
+  server.init()
+  first = server.start_under(smallest_limit + 10)
+  last = load.fill(longest)
+  _ = exec.stop(first, :kill, 10s)
+
+  for kib in (smallest_limit << 10)..=((smallest_limit + 10) << 10) by 128 {
+    child = server.try_start_with("{kib}K") else continue
+    load.worst_spell(last)
+    load.expect_to_fetch(longest, 1, last)
+    _ = exec.stop(child, :term, 10s)
+    return
+  }
+
+  panic("it never started")
+}
+
+fn main() {
+  try_the_tightest_limit()
+  try_each_limit()
+}

@@ -33,22 +33,24 @@ pub fn start() -> exec.Child {
   child
 }
 
-// The same with a memory limit, in MiB. The only other way for it to go is that the start is
+// The same with a memory limit, such as "64M". The only other way for it to go is that the start is
 // refused for lack of memory, and says so.
-pub fn try_start_under(limit: Int) -> exec.Child? {
+pub fn try_start_with(limit: Str) -> exec.Child? {
   options = exec.Start {
     output: :pipe,
     error: :file("log", :truncate),
-    settings: [exec.any_env("STET_MEMORY", "{limit}M")],
+    settings: [exec.any_env("STET_MEMORY", limit)],
   }
 
   :started(child) = exec.start(command(), options) else panic("the server didn't start")
   if Exec.stream(child, :output)?.next() is not none { return child }
 
-  if exec.wait_for_end(child) is not :exited(1) { panic("wrong exit code under {limit}M") }
+  if exec.wait_for_end(child) is not :exited(1) { panic("wrong exit code under {limit}") }
   if not io.read_text("log").contains("raise STET_MEMORY") { panic("it didn't say what to do") }
   none
 }
+
+pub fn try_start_under(limit: Int) -> exec.Child? { try_start_with("{limit}M") }
 
 pub fn start_under(limit: Int) -> exec.Child {
   try_start_under(limit) else panic("the start under {limit}M was refused")
