@@ -15,7 +15,7 @@ There's no sign-in and no TLS, so listen only where every client is trusted. Reg
 | 3 | Another process has the journal | |
 | 4 | The journal is damaged | |
 | 5 | The folder holds no registry | The folder has a journal, or is in use |
-| 1 | Any other failure | It can't read or write the folder |
+| 1 | Too little memory, or any other failure | It can't read or write the folder |
 
 The journal is never compacted. To back it up, stop the server and copy the data folder. After a crash, a journal whose end is cut short or damaged still starts unattended, since that can't be told from an interrupted write. So does such a copy, if it was made while the server ran. The IDs that were lost then go to other schemas.
 
@@ -24,6 +24,7 @@ A start after a crash may have to copy the journal, so keep as much disk space f
 The registry is kept in memory, and may fill 70% of the limit, which is `STET_MEMORY` (as in `STET_MEMORY=2G`), or else the container's or the machine's memory. When memory is full, connections may be reset or get `ERR busy`, though nothing that was confirmed is lost. To avoid that, leave 1 MB of that 70% free for each client that may send or fetch a large schema at the same time. A schema of the largest size takes about 0.2 MB, so 256 MB is enough for 600 of them and 50 such clients.
 
 - **The smallest limit is 64M.** Under less, a start exits with 1, and tells you to raise `STET_MEMORY`. (A `STET_MEMORY` below 16M is a bad option, and gets 2.) Under any limit that's allowed, a lone client can fetch every schema again within five seconds of a busy spell's end.
+- **A start needs the registry to fit in 77% of the limit.** If it doesn't, the start exits with 1 without listening, changes nothing, and tells you to raise `STET_MEMORY`. A registry that filled up under a limit starts again under it, even after a crash.
 
 ## The protocol
 A request is one line of words, and its reply is one line. Requests may be pipelined. Connect with a tool such as `nc 127.0.0.1 7000`, and send the lines on the left:

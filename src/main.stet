@@ -54,7 +54,11 @@ fn run_server(address: net.Address, folder: Path) {
     claim last State.replay(_, given) returned is_next and given == record and result == is_next
     claim State.replay.calls.size <= 1
 
-    replayed.replay(record)
+    was_next = replayed.replay(record)
+
+    // To go on could pass the limit, and a container would then kill the server without a word.
+    if not memory.has_room_to_serve() { memory.give_up_starting() }
+    was_next
   })
 
   journal.disable_checkpoints()  // The journal is the registry's history, so all of it is kept.

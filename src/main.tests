@@ -1,5 +1,6 @@
 // These tests run the real main on a simulated network, disk and clock.
 import concurrency_check { Call, Timing }
+import runtime
 import sim
 import tasks
 import server/scenarios {
@@ -997,6 +998,19 @@ test "a change that the disk has no room for isn't made, and fetches go on" {
     set_disk_fault(:ok)
     wait(5s)
     expect send("ann", "REGISTER users id:int") == "OK 2 1 added"
+  })
+}
+
+test "a start that lacks memory is refused, and changes no file" {
+  with_server(() => {
+    expect send("ann", "REGISTER orders id:int") == "OK 1 1 added"
+    stop_by(each(Ending.all))
+    runtime.simulate_memory_shortage(true)
+    expect refusal("{listen} --data reg", 1).contains("raise STET_MEMORY")
+
+    runtime.simulate_memory_shortage(false)
+    start([])
+    expect send("bo", "ID 1") == "OK 1 1 live orders id:int"
   })
 }
 
