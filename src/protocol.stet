@@ -66,7 +66,7 @@ pub fn format_answer(answer: Answer) -> Text {
     :accepted(:retired(numbers)) => "OK deleted" + numbers.map(number => " {number}").join("")
     :found(Found { subject, number, version }) => {
       status = if version.is_live { "live" } else { "deleted" }
-      "OK {version.id} {number} {status} {subject} {schemas.format(version.schema)}"
+      schemas.format(version.schema, prefix: "OK {version.id} {number} {status} {subject} ")
     }
     :parts(parts) =>
       "OK" + parts.map(each => " {each.id}={schemas.format_reference(each.reference)}").join("")

@@ -74,7 +74,10 @@ pub fn handle_connection(edit connection: listener.Connection) {
     }
 
     connection.flush()  // Any command may wait for the disk, even a fetch.
-    connection.send("{protocol.format_answer(run(command))}\n")
+
+    // **Rule 14.** This is a step of its own, so the answer is freed before its text is copied.
+    formatted = protocol.format_answer(run(command))
+    connection.send("{formatted}\n")
   }
 }
 
