@@ -1,5 +1,6 @@
 // A registry that filled up under a limit starts again under that limit, with every ID.
 import exec
+import tasks
 import ./support/load { smallest_limit }
 import ./support/server
 
@@ -19,7 +20,34 @@ pub fn fill_and_restart(limit: Int, fields: Str) {
   _ = exec.stop(child, :term, 10s)
 }
 
+// A table doubles while memory is plentiful, and otherwise grows by less. A replay has no clients,
+// so it finds memory plentiful where a busy server didn't.
+fn restart_after_growing_while_busy() {
+  server.init()
+  first = server.start_under(smallest_limit)
+  early = load.fill(load.large, last: 40)
+
+  // Each of these holds a long line. Between them, the others make just over 2^17 subjects.
+  holders = List.filled_by(50, _ => server.connect())
+  for socket in holders { _ = Net.write(socket, " ".repeat(200_000)) }
+  tasks.each_index(64, client => {
+    socket = server.connect()
+    for n in 0..2_050 {
+      server.expect_reply(socket, "MODE m{client}-{n} none", "OK none")
+    }
+  })
+
+  _ = take holders
+  _ = tasks.sleep(1s)
+  last = load.fill(load.large, first: early + 1)
+  _ = exec.stop(first, :kill, 10s)
+  second = server.start_under(smallest_limit)
+  load.expect_to_fetch(load.large, 1, last)
+  _ = exec.stop(second, :term, 10s)
+}
+
 fn main() {
+  restart_after_growing_while_busy()
   fill_and_restart(smallest_limit, load.large)
 
   // Tables and texts have the most spare room just past a power of two. slow/memory.stet has the
