@@ -53,7 +53,10 @@ pub fn State.replay(edit self, record: [u8]) -> Bool {
   claim result or identical(self, old self)
 
   proof maps_go_by_entries()
-  entry = bytes.try_decode<Entry>(record) else return false
+  var entry = bytes.try_decode<Entry>(record) else return false
+
+  // **Rule 15.** `submit` stores a copy of the schema that was parsed, which has no spare room.
+  if edit entry.change is :add(_, _, schema) { schema.shrink_to_fit() }
   if not @registry.fits(entry) { return false }
   @apply(entry)
   true

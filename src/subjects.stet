@@ -216,12 +216,7 @@ pub fn Subject.apply(edit self, take change: Change) {
   claim @is_result_of(old self, change)
 
   match take change {
-    :add(_, id, schema) => {
-      // **Rule 15.** A schema takes the same memory, whether it was parsed or replayed.
-      var version = Version { id, schema }
-      version.schema.shrink_to_fit()
-      @versions.push(version)
-    }
+    :add(_, id, schema) => @versions.push(Version { id, schema })
     :set_mode(mode) => @mode = mode
     :delete(number) => @versions[number - 1].is_live = false
     :restore(number) => @versions[number - 1].is_live = true
