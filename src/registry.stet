@@ -172,6 +172,18 @@ pub fn Registry.apply(edit self, take entry: Entry) {
   }
 }
 
+// Frees the spare room in the tables that grow with the whole registry.
+pub fn Registry.trim(edit self) {
+  claim @is_same_as(old self)
+  claim if (old self).is_sound() { @is_sound() }
+
+  spec before = self
+  @subjects.shrink_to_fit()
+  @places.shrink_to_fit()
+  @users.trim()
+  proof same_subjects_are_enough(self, before)
+}
+
 // ## The terms of the claims
 
 // **Rules 1, 3 and 11.**

@@ -62,6 +62,13 @@ pub fn State.replay(edit self, record: [u8]) -> Bool {
   true
 }
 
+pub fn State.trim(edit self) {
+  claim identical(@entries, old @entries)
+  claim if (old @registry).is_sound() { @registry.is_sound() }
+
+  @registry.trim()
+}
+
 // The journal isn't synced yet when this returns, so the answer isn't safe to send.
 pub fn State.submit(edit self, subject: Name, request: Request) -> Answer {
   spec was = (old @registry).subject(subject)

@@ -50,3 +50,9 @@ pub fn Users.add(edit self, id: Id, schema: Schema) {
     if listed.last() != id { listed.push(id) }
   }
 }
+
+pub fn Users.trim(edit self) {
+  claim every named: Reference { @of(named) == (old self).of(named) }
+
+  @ids.shrink_to_fit()
+}
