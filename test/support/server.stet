@@ -70,3 +70,12 @@ pub fn expect_reply(socket: net.Conn, request: Str, expected: Str) {
     panic("{request.first_bytes(80)} gave {reply.first_bytes(80)}")
   }
 }
+
+// Stops the server, which can never have had more memory resident than this many MiB.
+pub fn stop_within_limit(child: exec.Child, limit: Int) {
+  status = io.read_text("/proc/{Exec.pid(child)}/status")
+  line = status.lines().first_where(line => line.starts_with("VmHWM:")) else panic("no peak")
+  kib = line.words().get(1)?.to_int() else panic("no peak")
+  if kib > limit << 10 { panic("it reached {kib >> 10} MiB under {limit}M") }
+  _ = exec.stop(child, :term, 10s)
+}
