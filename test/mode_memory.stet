@@ -1,5 +1,6 @@
-// A change of mode stays within the memory limit.
+// No request takes the server past its memory limit. A change of mode needs the most.
 import net
+import ./support/load
 import ./support/server
 
 fn new_fields(version: Int) -> Text {
@@ -49,7 +50,79 @@ fn try_with_room() {
   server.stop_within_limit(child, 256)
 }
 
+fn new_references(version: Int) -> Text {
+  List.filled_by(500, at => "f{version}_{at}:part@1?").join(" ")
+}
+
+// These take next to no memory themselves, but a check has to look inside each one.
+fn shared_references(version: Int) -> Text { "f{version}:int? inner:wide@1" }
+
+// Tries each kind of request as a subject grows, and so with every amount of room, down to none.
+// Some large schemas may take up part of the memory first.
+fn try_as_it_grows(schema: fn(Int) -> Text, large_count: Int) {
+  server.init()
+  child = server.start_under(64)
+  _ = load.fill(load.large, last: large_count)
+  socket = server.connect()
+  for request in [
+    "REGISTER part x:int",
+    "REGISTER wide {List.filled_by(499, at => "f{at}:part@1").join(" ")}",
+    "MODE big none",
+  ] {
+    if not server.ask(socket, request).starts_with("OK") { panic("it couldn't be set up") }
+  }
+
+  for n in 1..=1_000 {
+    is_full = server.ask(socket, "REGISTER big {schema(n)}") == "ERR not_saved"
+    if n % 33 == 0 or is_full {
+      tighten_and_loosen(socket)
+      for request in ["GET big latest", "REFS {large_count + 3}", "DELETE big 1", "RESTORE big 1"] {
+        if not server.ask(socket, request).starts_with("OK") { panic("{request} was refused") }
+      }
+    }
+
+    if is_full { break }
+  }
+
+  if not server.ask(socket, "DELETE big all").starts_with("OK") { panic("it wasn't retired") }
+  server.stop_within_limit(child, 64)
+}
+
+// With memory full, a mode is only refused if it has to be checked, and that takes much room.
+fn try_what_needs_little_room() {
+  server.init()
+  child = server.start_under(64)
+  socket = server.connect()
+  _ = fill(socket, 300, new_fields)
+  server.expect_reply(socket, "MODE big full", "OK full")
+  server.expect_reply(socket, "MODE alike none", "OK none")
+  for n in 1..=200 {
+    request = "REGISTER alike own{n}:int? {load.schema(999, 4)}"
+    server.expect_reply(socket, request, "OK {300 + n} {n} added")
+  }
+
+  last = load.fill(load.large, first: 501)
+  for (request, reply) in [
+    ("MODE alike full", "OK full"),
+    ("MODE big backward", "OK backward"),
+    ("MODE big forward", "ERR not_saved"),
+    ("MODE big", "OK backward"),
+    ("MODE big none", "OK none"),
+  ] {
+    server.expect_reply(socket, request, reply)
+  }
+
+  load.expect_to_fetch(load.large, 501, last)
+  server.stop_within_limit(child, 64)
+}
+
 fn main() {
+  try_as_it_grows(new_references, 0)
+  try_as_it_grows(new_references, 100)
+  try_as_it_grows(new_fields, 0)
+  try_as_it_grows(new_fields, 100)
+  try_as_it_grows(shared_references, 230)
+  try_what_needs_little_room()
   try_with_memory_full()
   try_with_room()
 }
