@@ -11,6 +11,11 @@ pub table Mode | word: Str  | is_backward: Bool | is_forward: Bool {
   full         | "full"     | true              | true
 }
 
+// Going from backward to forward loosens one way and tightens the other, so it counts.
+pub fn Mode.tightens(self, was: Mode) -> Bool {
+  (@is_backward and not was.is_backward) or (@is_forward and not was.is_forward)
+}
+
 // A reader accepts a value of another type only if none of it can be lost.
 table can_hold(reader: Type, written: Type) -> Bool {
   :long      | :int           => true

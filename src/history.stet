@@ -167,3 +167,19 @@ pub proof fn stays_kept(after: Catalog, before: Catalog, versions: [Version], mo
     nesting.stays_satisfied(after, before, mode, older.schema, newer.schema)
   }
 }
+
+pub proof fn stays_kept_if_loosened(catalog: Catalog, versions: [Version], was: Mode, mode: Mode) {
+  require not mode.tightens(was)
+
+  claim if keeps(catalog, versions, was) { keeps(catalog, versions, mode) }
+
+  prove every older in versions {
+    every newer in versions {
+      if satisfies(catalog, was, older.schema, newer.schema) {
+        satisfies(catalog, mode, older.schema, newer.schema)
+      }
+    }
+  } by {
+    nesting.satisfies_looser(catalog, was, mode, older.schema, newer.schema)
+  }
+}

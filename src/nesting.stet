@@ -232,3 +232,49 @@ proof fn stays_satisfied_within(
     }
   }
 }
+
+pub proof fn satisfies_looser(
+  catalog: Catalog,
+  was: Mode,
+  mode: Mode,
+  older: Schema,
+  newer: Schema,
+) {
+  require not mode.tightens(was) and satisfies(catalog, was, older, newer)
+
+  claim satisfies(catalog, mode, older, newer)
+
+  if mode is not :unchecked {
+    prove every levels: Int { satisfies_within(catalog, mode, older, newer, levels) } by {
+      satisfies_looser_within(catalog, was, mode, older, newer, levels)
+    }
+  }
+}
+
+proof fn satisfies_looser_within(
+  catalog: Catalog,
+  was: Mode,
+  mode: Mode,
+  older: Schema,
+  newer: Schema,
+  levels: Int,
+) {
+  require not mode.tightens(was) and satisfies_within(catalog, was, older, newer, levels)
+  decreases max(levels, 0)
+
+  claim satisfies_within(catalog, mode, older, newer, levels)
+
+  if levels > 0 {
+    prove every name, _ in newer {
+      if held_in(catalog, older, name) is some(before)
+          and held_in(catalog, newer, name) is some(now) {
+        satisfies_within(catalog, mode, before, now, levels - 1)
+      }
+    } by {
+      if held_in(catalog, older, name) is some(before)
+          and held_in(catalog, newer, name) is some(now) {
+        satisfies_looser_within(catalog, was, mode, before, now, levels - 1)
+      }
+    }
+  }
+}

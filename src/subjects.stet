@@ -184,12 +184,12 @@ fn check_references(catalog: Catalog, schema: Schema) {
   fail Refusal.deleted_reference(named)
 }
 
-// Going from backward to forward loosens one way and tightens the other, so every change is
-// checked.
 fn Subject.decide_mode(self, catalog: Catalog, mode: Mode) -> Decision {
   receipt: Receipt = :mode(mode, @mode)
   if mode == @mode { return Decision { receipt } }
-  if history.conflict_under(catalog, @versions, mode) is some(conflict) {
+  if not mode.tightens(@mode) {
+    proof history.stays_kept_if_loosened(catalog, @versions, @mode, mode)
+  } else if history.conflict_under(catalog, @versions, mode) is some(conflict) {
     fail Refusal.incompatible(conflict)
   }
 
@@ -253,7 +253,8 @@ pub spec fn Subject.is_safe(self, catalog: Catalog, change: Change) -> Bool {
       and references.all_live(catalog, schema)
       and references.is_within_limits(catalog, schema)
       and history.admits(catalog, @versions, @mode, number, schema)
-    :set_mode(mode) => history.keeps(catalog, @versions, mode)
+    :set_mode(mode) =>
+      not history.keeps(catalog, @versions, @mode) or history.keeps(catalog, @versions, mode)
     :delete(_) | :retire => true
     :restore(number) => number <= @versions.size
       and references.all_live(catalog, @versions[number - 1].schema)
