@@ -19,6 +19,7 @@ None.
 13. Retiring a subject changes no other subject, and no mode.
 14. A server that says it's listening has the memory to give a lone client any schema that it holds, also after a busy spell.
 15. A registry that filled up under an allowed limit starts again under that limit, even after a crash, with every ID.
+16. No request takes the server past its memory limit.
 
 ## Other rules
 - A data folder holds no registry if it's missing, or if each of its two journal files is absent, empty, or no more than an interrupted `--init` leaves. A start on it exits with 5, and creates and changes nothing.
@@ -44,7 +45,7 @@ None.
 - Two schemas are identical if they have the same fields, in any order. A fetch lists them in the order of the first registration.
 - A refused request uses up no ID and no version number.
 - While the journal can't be synced, fetches get `ERR unconfirmed` too, since they might show an ID that's then lost.
-- When memory is full, only new versions and new subjects are refused, though connections may be reset. Deleting a version frees no memory, no disk and no place among its subject's 1,000.
+- When memory is full, only new versions, new subjects and tighter modes are refused, though connections may be reset. Deleting a version frees no memory, no disk and no place among its subject's 1,000.
 - In the log, a mode change has the subject's highest version number, or 0, and a refused schema has the number that it would have had. Fetches aren't logged.
 - A retirement is logged on one line, as a deletion with `version=all` and the numbers that it deleted. They're there even if its reply is `ERR unconfirmed`, since it may have been carried out, and sending it again would then get `OK unchanged`.
 - A line that's badly written or too long is logged with its first 200 bytes, but only if it begins with a command. If nothing reads standard error, log lines are dropped, and the server goes on.

@@ -25,6 +25,7 @@ The registry is kept in memory, and may fill 70% of the limit, which is `STET_ME
 
 - **The smallest limit is 64M.** Under less, a start exits with 1, and tells you to raise `STET_MEMORY`. (A `STET_MEMORY` below 16M is a bad option, and gets 2.) Under any limit that's allowed, a lone client can fetch every schema again within five seconds of a busy spell's end.
 - **A start needs the registry to fit in 77% of the limit.** If it doesn't, the start exits with 1 without listening, changes nothing, and tells you to raise `STET_MEMORY`. A registry that filled up under a limit starts again under it, even after a crash.
+- **A tighter mode needs room to be checked,** within 87.5% of the limit. That's reckoned at 64 bytes for each different field name in the subject's live versions, so 64 MB at most for flat schemas, and about twice as much for a name that holds a reference. Without it, the reply is `ERR not_saved`, and the mode stays as it was. Going to `none`, or from `full`, needs no check and no room.
 
 ## The protocol
 A request is one line of words, and its reply is one line. Requests may be pipelined. Connect with a tool such as `nc 127.0.0.1 7000`, and send the lines on the left:
@@ -92,7 +93,7 @@ A request, once it has been parsed, and unless its reply is `unconfirmed`:
 - A change is only refused for a reason that's true:
   - `incompatible`: those two versions really would break the mode in that field, and no reference or limit stood in the way.
   - `in_use`: that version is live, and names one that would be deleted. Of those that do, it has the lowest ID. For a retirement, only other subjects' versions count.
-  - `not_saved`: the journal refused the change, or it needed a new version or subject when memory was full.
+  - `not_saved`: the journal refused the change, it needed a new version or subject when memory was full, or it asked for a tighter mode and the check gave up. That a check only gives up for lack of room is only tested.
 - A change that's accepted has been carried out, and its answer says truly whether a version was added, deleted, restored or unchanged. It has changed no other version, mode or subject. One that's refused or not saved has changed nothing.
 - A retirement that's accepted leaves none of the subject's versions live, and its answer lists just those that were, in rising order. It changes no mode and no other subject. It's one record of the journal, so a replay has all of it or none.
 - A version that's added has at most 1,000 fields and 10 levels, counting those in its references.

@@ -14,10 +14,12 @@ pub data Version { id: Id, schema: Schema, is_live: Bool = true }
 // Two versions that break a mode, and a field in which they do.
 pub data Conflict { older: Number, newer: Number, path: FieldPath }
 
-// Looks for two live versions that break `mode`.
-pub fn conflict_under(catalog: Catalog, versions: [Version], mode: Mode) -> Conflict? {
-  claim (result is none) == keeps(catalog, versions, mode)
-  claim if result is some(conflict) { is_real_under(catalog, versions, mode, conflict) }
+// Looks for two live versions that break `mode`. It fails if that would take over `room` bytes.
+pub fn conflict_under(catalog: Catalog, versions: [Version], mode: Mode, room: Size) -> Conflict? {
+  claim if succeeds { (result is none) == keeps(catalog, versions, mode) }
+  claim if succeeds and result is some(conflict) {
+    is_real_under(catalog, versions, mode, conflict)
+  }
 
   var live = List<Size>(), series = List<read Schema>()
   for at, version in versions {
@@ -28,7 +30,7 @@ pub fn conflict_under(catalog: Catalog, versions: [Version], mode: Mode) -> Conf
     series.push(version.schema)
   }
 
-  Clash { older, newer, path } = try one_pass.find_clash(catalog, series, mode)
+  Clash { older, newer, path } = try one_pass.find_clash(catalog, series, mode, room)
   proof nesting.a_break_is_real(catalog, mode, series[older], series[newer], path)
   Conflict { older: live[older] + 1, newer: live[newer] + 1, path }
 }

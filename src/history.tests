@@ -1,4 +1,5 @@
 import sim
+import ./memory
 import ./schemas { Field, Reference }
 import ./subjects { Subject }
 
@@ -13,7 +14,7 @@ fn expect_agreement(catalog: Catalog, versions: [Version], mode: Mode) {
     }
   }
 
-  expect (conflict_under(catalog, versions, mode) is not none) == has_conflict
+  expect (conflict_under(catalog, versions, mode, memory.unlimited) is not none) == has_conflict
 }
 
 // These are the versions of a subject called `part`.

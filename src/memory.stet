@@ -11,6 +11,7 @@ import server/config
 
 const mib = 1 << 20
 const smallest_limit = 64 * mib
+pub const unlimited: Size = 1 << 56
 const max_percent_at_start = 77
 
 // **Rule 14.**
@@ -30,4 +31,12 @@ pub fn has_room_to_serve() -> Bool { not serving.lasts_past(max_percent_at_start
 pub fn give_up_starting() -> never {
   Log.line("there isn't enough memory to serve this registry, so raise STET_MEMORY")
   tasks.quit(1)
+}
+
+// **Rule 16.** Returns the bytes that a request may take for a moment. The last eighth of the limit
+// is for what the runtime doesn't count, such as the code and the pages that have just been freed.
+pub fn room_to_work() -> Size {
+  limit = runtime.read(:memory_limit) else return unlimited
+  used = runtime.read(:memory) else return unlimited
+  Size.of(i128(limit - limit / 8) - used) else 0
 }

@@ -8,16 +8,33 @@ import ./schemas { Name, Schema }
 // The positions of two schemas that break a mode, and a field in which they do.
 pub data Clash { older: Size, newer: Size, path: FieldPath }
 
+// The check's tables would take more memory than it was given.
+pub data NoRoom {}
+
+// The most bytes that an item takes in those tables, even as they grow.
+type Cost = Int where it >= 1
+const last_seen_cost: Cost = 64
+const holder_list_cost: Cost = 128
+const holder_cost: Cost = 16
+
+fn room_left(room: Size, count: Size, cost: Cost) -> Size {
+  if count > room / cost { fail NoRoom {} }
+  room - count * cost
+}
+
 // The records that the schemas hold in one field are a series too, which is checked in the same
-// way. So each field at each depth is visited a few times for each schema that has it.
-pub fn find_clash(catalog: Catalog, series: [read Schema], mode: Mode) -> Clash? {
-  claim if result is none { keeps(catalog, series, mode) }
-  claim if result is some(clash) { is_real(catalog, series, mode, clash) }
+// way. So each field at each depth is visited a few times for each schema that has it. `room` is
+// the number of bytes that it may use.
+pub fn find_clash(catalog: Catalog, series: [read Schema], mode: Mode, room: Size) -> Clash? {
+  claim if succeeds and result is none { keeps(catalog, series, mode) }
+  claim if succeeds and result is some(clash) { is_real(catalog, series, mode, clash) }
 
   if mode is :unchecked or series.size < 2 { return none }
-  if clash_at_top(series, mode) is some(clash) { return clash }
-  for name, holders in record_holders(series) {
-    if clash_inside(catalog, series, mode, name, holders) is some(clash) { return clash }
+  if clash_at_top(series, mode, room) is some(clash) { return clash }
+  var left = room
+  by_name = record_holders(series, edit left)
+  for name, holders in by_name {
+    if clash_inside(catalog, series, mode, name, holders, left) is some(clash) { return clash }
   }
 
   proof every_field_is_enough(catalog, series, mode)
@@ -30,26 +47,32 @@ fn clash_inside(
   mode: Mode,
   name: Name,
   holders: [Size],
+  room: Size,
 ) -> Clash? {
   proved require mode is not :unchecked and top_keeps_below(series, mode, series.size)
   proved require are_holders(series, name, holders)
 
-  claim if result is none { keeps_inside(catalog, series, mode, name) }
-  claim if result is some(clash) { is_real(catalog, series, mode, clash) }
+  claim if succeeds and result is none { keeps_inside(catalog, series, mode, name) }
+  claim if succeeds and result is some(clash) { is_real(catalog, series, mode, clash) }
 
   held = holders.map(at => record_in(catalog, series[at], name))
 
   // allow(may-not-terminate): a schema only names earlier versions, and is at most 10 deep.
-  Clash { older, newer, path } = try find_clash(catalog, held, mode)
+  Clash { older, newer, path } = try find_clash(catalog, held, mode, room)
   Clash { older: holders[older], newer: holders[newer], path: [name] + path }
 }
 
 // For the name of each field, the positions of the schemas that hold a record in it.
-fn record_holders(series: [read Schema]) -> Map<read Name, List<Size>> {
-  claim every name, holders in result { are_holders(series, name, holders) }
-  claim every schema in series {
-    every name, field in schema {
-      if field.holds is :record(_) { result.has(name) }
+fn record_holders(series: [read Schema], edit room: Size) -> Map<read Name, List<Size>> {
+  claim if succeeds {
+    every name, holders in result { are_holders(series, name, holders) }
+  }
+
+  claim if succeeds {
+    every schema in series {
+      every name, field in schema {
+        if field.holds is :record(_) { result.has(name) }
+      }
     }
   }
 
@@ -58,8 +81,11 @@ fn record_holders(series: [read Schema]) -> Map<read Name, List<Size>> {
     invariant every name: Name { are_holders(series[..at], name, listed(by_name, name)) }
 
     note_records(edit by_name, schema, at)
+    room = room_left(room, schema.count((_, field) => field.holds is :record(_)), holder_cost)
+    _ = room_left(room, by_name.size, holder_list_cost)
   }
 
+  room = room_left(room, by_name.size, holder_list_cost)
   by_name
 }
 
@@ -92,9 +118,9 @@ fn record_in(catalog: Catalog, schema: Schema, name: Name) -> read Schema {
 // If a field keeps the mode from one schema to a second, and from that to a third, then it does
 // from the first to the third. The exception is a field that the second lacks, so each field is
 // also compared with the last schema that had it.
-fn clash_at_top(series: [read Schema], mode: Mode) -> Clash? {
-  claim if result is none { top_keeps_below(series, mode, series.size) }
-  claim if result is some(clash) { is_real_at_top(series, mode, clash) }
+fn clash_at_top(series: [read Schema], mode: Mode, room: Size) -> Clash? {
+  claim if succeeds and result is none { top_keeps_below(series, mode, series.size) }
+  claim if succeeds and result is some(clash) { is_real_at_top(series, mode, clash) }
 
   var last_seen = Map<Str, Size>()
   for at, schema in series {
@@ -114,6 +140,7 @@ fn clash_at_top(series: [read Schema], mode: Mode) -> Clash? {
     }
 
     note_fields(edit last_seen, schema, at)
+    _ = room_left(room, last_seen.size, last_seen_cost)
   }
 
   none

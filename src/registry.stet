@@ -1,6 +1,7 @@
 // All the subjects, and the global IDs of their versions.
 import bytes { Bytes }
 import ./history { Id, Version }
+import ./one_pass { NoRoom }
 import ./references { Catalog }
 import ./schemas { Name, Number, Reference }
 import ./subjects { Change, Decision, Refusal, Request, Subject }
@@ -70,14 +71,15 @@ pub fn Registry.find(self, query: Query) -> Found {
   Found { subject: place.subject, number: place.number, version }
 }
 
-pub fn Registry.decide(self, name: Name, request: Request) -> Decision {
+pub fn Registry.decide(self, name: Name, request: Request, room: Size) -> Decision {
   claim if succeeds and result.change is some(change) {
     @fits(Entry { subject: name, change }) and @is_safe(name, change)
   }
 
-  claim if fails refusal { @is_true_refusal(name, request, refusal) }
+  claim if fails Refusal(refusal) { @is_true_refusal(name, request, refusal) }
+  claim if fails NoRoom(_) { @subject(name).is_tightened_by(request) }
 
-  decision = @subject(name).decide(@subjects, request, @next_id())
+  decision = @subject(name).decide(@subjects, request, @next_id(), room)
   if decision.change is some(:delete(number))
       and @first_live_user(Reference { subject: name, number }) is some(user) {
     fail Refusal.in_use(user)

@@ -7,6 +7,8 @@ import server/wal
 import ./compatibility { Mode }
 import ./history { Id }
 import ./journal
+import ./memory
+import ./one_pass { NoRoom }
 import ./references { Part }
 import ./registry { Entry, Found, Query, Registry }
 import ./schemas { Name }
@@ -110,6 +112,7 @@ pub fn State.submit(edit self, subject: Name, request: Request) -> Answer {
     :not_saved => wal.write failed _
       or (config.has_memory_for_growth returned false
         and (old @registry).lacks_place_for(subject, request))
+      or (Registry.decide failed NoRoom(_) and was.is_tightened_by(request))
     :found(_) | :parts(_) | :mode(_) | :unconfirmed => false
   }
 
@@ -138,7 +141,16 @@ pub fn State.submit(edit self, subject: Name, request: Request) -> Answer {
 
   claim wal.write returned _ or identical(self, old self)
 
-  decision = @registry.decide(subject, request) catch refusal { return :refused(refusal) }
+  decision = @registry.decide(subject, request, memory.room_to_work()) catch e {
+    match e {
+      Refusal(refusal) => return :refused(refusal)
+      NoRoom(_) => {
+        Log.line("there's no memory to check a tighter mode")
+        return :not_saved
+      }
+    }
+  }
+
   change = decision.change else return :accepted(decision.receipt)
   entry = Entry { subject, change }
   if @registry.would_grow(entry) and not config.has_memory_for_growth() {

@@ -4,6 +4,7 @@
 // change that was decided on.
 import ./compatibility { Mode }
 import ./history { Conflict, Id, Version }
+import ./one_pass { NoRoom }
 import ./references { Catalog, Excess }
 import ./schemas { Number, Reference, Schema }
 
@@ -90,13 +91,21 @@ fn Subject.number_of(self, schema: Schema) -> Number? {
   at + 1
 }
 
-pub fn Subject.decide(self, catalog: Catalog, request: Request, next_id: Id) -> Decision {
+// `room` is the number of bytes that the check of a mode may use.
+pub fn Subject.decide(
+  self,
+  catalog: Catalog,
+  request: Request,
+  next_id: Id,
+  room: Size,
+) -> Decision {
   claim if succeeds and result.change is some(change) {
     @fits(change) and @is_safe(catalog, change)
   }
 
   // **Rule 2.** Each refusal is for a true reason.
-  claim if fails refusal { @is_true_reason(catalog, request, refusal) }
+  claim if fails Refusal(refusal) { @is_true_reason(catalog, request, refusal) }
+  claim if fails NoRoom(_) { @is_tightened_by(request) }
 
   // **Rule 3.** A schema that's already here gets its own ID and number. If it's live, it always
   // does.
@@ -113,7 +122,7 @@ pub fn Subject.decide(self, catalog: Catalog, request: Request, next_id: Id) -> 
 
   match request {
     :register(schema) => @decide_register(catalog, schema, next_id)
-    :set_mode(mode) => @decide_mode(catalog, mode)
+    :set_mode(mode) => @decide_mode(catalog, mode, room)
     :delete(number) => @decide_delete(number)
     :restore(number) => @decide_restore(catalog, number)
     :retire => @decide_retire()
@@ -184,12 +193,12 @@ fn check_references(catalog: Catalog, schema: Schema) {
   fail Refusal.deleted_reference(named)
 }
 
-fn Subject.decide_mode(self, catalog: Catalog, mode: Mode) -> Decision {
+fn Subject.decide_mode(self, catalog: Catalog, mode: Mode, room: Size) -> Decision {
   receipt: Receipt = :mode(mode, @mode)
   if mode == @mode { return Decision { receipt } }
   if not mode.tightens(@mode) {
     proof history.stays_kept_if_loosened(catalog, @versions, @mode, mode)
-  } else if history.conflict_under(catalog, @versions, mode) is some(conflict) {
+  } else if history.conflict_under(catalog, @versions, mode, room) is some(conflict) {
     fail Refusal.incompatible(conflict)
   }
 
@@ -319,6 +328,11 @@ pub spec fn Subject.reuses_known_schema(self, request: Request, receipt: Receipt
       receipt is :version(id, number, _) and id == version.id and number == at + 1
     }
   }
+}
+
+// The request is for a mode that promises something that this one doesn't.
+pub spec fn Subject.is_tightened_by(self, request: Request) -> Bool {
+  request is :set_mode(mode) and mode != @mode and mode is not :unchecked and @mode is not :full
 }
 
 // Things are already as the request asks.

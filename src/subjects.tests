@@ -1,7 +1,9 @@
+import ./memory
+
 fn schema_numbered(n: Int) -> Schema { schemas.parse(["f{n}:int?"]) }
 
 fn Subject.submit(edit self, request: Request) -> Receipt {
-  decision = @decide(Catalog(), request, @versions.size + 1)
+  decision = @decide(Catalog(), request, @versions.size + 1, memory.unlimited)
   if decision.change is some(change) { @apply(change) }
   decision.receipt
 }
