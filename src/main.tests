@@ -783,6 +783,34 @@ test "the log has the versions of a retirement that's unconfirmed, but not of on
   })
 }
 
+fn leave_versions_1_and_3_live() {
+  converse("ann", [
+    ("REGISTER o id:int", "OK 1 1 added"),
+    ("REGISTER o id:long", "OK 2 2 added"),
+    ("REGISTER o id:long n:int?", "OK 3 3 added"),
+    ("DELETE o 2", "OK 2 2 deleted"),
+  ])
+}
+
+fn lines_that_list(versions: Str, log: [Text]) -> List<Text> {
+  log.filter(line => line.contains(`subject="o"`) and line.words().has("versions={versions}"))
+}
+
+test "the log has the versions of a retirement that's killed before its reply" {
+  with_server(() => {
+    leave_versions_1_and_3_live()
+    since = checkpoint()
+    set_disk_fault(:slow(1s))
+    expect write_bytes("ann", "DELETE o all\n", 100ms).bytes().is_empty()
+    kill()
+
+    set_disk_fault(:ok)
+    start([])
+    expect send("bo", "DELETE o all") == "OK unchanged"
+    expect not lines_that_list("1,3", since.log_lines()).is_empty()
+  })
+}
+
 // ## Connections
 
 // This only listens, but it opens the connection if there isn't one.
