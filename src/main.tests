@@ -811,6 +811,28 @@ test "the log has the versions of a retirement that's killed before its reply" {
   })
 }
 
+// This runs many times, with a crash, a power loss, a full disk or a failed sync at each write and
+// sync in turn.
+test "whatever fails, the log lists what a retirement deleted, and doesn't call one done that wasn't" {
+  with_server(() => {
+    leave_versions_1_and_3_live()
+    since = checkpoint()
+    _ = simulate(() => tasks.uncanceled(1m, () => send("bo", "DELETE o all")))
+    wait(1m)
+    if each(false, true) { restart_after(:power_loss) }
+
+    // A service may bring a version back before the retirement is sent again.
+    listed = lines_that_list("1,3", since.log_lines())
+    if send("cy", "REGISTER o id:int") == "OK 1 1 restored" {
+      expect not listed.is_empty()
+      expect send("cy", "DELETE o all") == "OK deleted 1"
+    } else {
+      expect not listed.any(line => line.contains("deleted"))
+      expect send("cy", "DELETE o all") == "OK deleted 1 3"
+    }
+  })
+}
+
 // ## Connections
 
 // This only listens, but it opens the connection if there isn't one.
