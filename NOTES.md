@@ -20,6 +20,7 @@ None.
 14. A server that says it's listening has the memory to give a lone client any schema that it holds, also after a busy spell.
 15. A registry that filled up under an allowed limit starts again under that limit, even after a crash, with every ID.
 16. No request takes the server past its memory limit.
+17. I can learn from the log which versions a retirement deleted, even if the server was killed during it. No line reports as done a deletion that wasn't.
 
 ## Other rules
 - A data folder holds no registry if it's missing, or if each of its two journal files is absent, empty, or no more than an interrupted `--init` leaves. A start on it exits with 5, and creates and changes nothing.
@@ -47,7 +48,7 @@ None.
 - While the journal can't be synced, fetches get `ERR unconfirmed` too, since they might show an ID that's then lost.
 - When memory is full, only new versions, new subjects and tighter modes are refused, though connections may be reset. Deleting a version frees no memory, no disk and no place among its subject's 1,000.
 - In the log, a mode change has the subject's highest version number, or 0, and a refused schema has the number that it would have had. Fetches aren't logged.
-- A retirement is logged on one line, as a deletion with `version=all` and the numbers that it deleted. They're there even if its reply is `ERR unconfirmed`, since it may have been carried out, and sending it again would then get `OK unchanged`.
+- A retirement's outcome is logged on one line, as a deletion with `version=all` and the numbers that it deleted. They're there even if its reply is `ERR unconfirmed`, since it may have been carried out, and sending it again would then get `OK unchanged`.
 - A line that's badly written or too long is logged with its first 200 bytes, but only if it begins with a command. If nothing reads standard error, log lines are dropped, and the server goes on.
 - A line that's empty, or isn't UTF-8, gets `ERR unknown_command`, and so does a command in lower case.
 - The server takes as many connections as its memory and its open files allow, and tells the next client `ERR busy`. To make room, it may drop one that hasn't finished its first line.

@@ -9,6 +9,8 @@ Only `--init` creates a registry. It makes the folder if need be, prints a line 
 
 There's no sign-in and no TLS, so listen only where every client is trusted. Registrations, refusals, mode changes, deletions and restores are logged to standard error. SIGTERM stops the server cleanly.
 
+Before `DELETE subject all` deletes anything, it logs a line such as `deletion pending subject="o" version=all versions=1,3`, and a second line then says what came of it. If a crash left only the first, send the request again. `OK unchanged` means that those versions are deleted, and `ID` shows it for any one of them. The server doesn't sync the log or wait for its reader, so a power failure or a stalled reader can still lose lines.
+
 | Exit code | A start | `--init` |
 |-|-|-|
 | 2 | A bad option, or both or neither of `--init` and `--listen` | The same |
@@ -95,7 +97,7 @@ A request, once it has been parsed, and unless its reply is `unconfirmed`:
   - `in_use`: that version is live, and names one that would be deleted. Of those that do, it has the lowest ID. For a retirement, only other subjects' versions count.
   - `not_saved`: the journal refused the change, it needed a new version or subject when memory was full, or it asked for a tighter mode and the check gave up. That a check only gives up for lack of room is only tested.
 - A change that's accepted has been carried out, and its answer says truly whether a version was added, deleted, restored or unchanged. It has changed no other version, mode or subject. One that's refused or not saved has changed nothing.
-- A retirement that's accepted leaves none of the subject's versions live, and its answer lists just those that were, in rising order. It changes no mode and no other subject. It's one record of the journal, so a replay has all of it or none.
+- A retirement that's accepted leaves none of the subject's versions live, and its answer lists just those that were, in rising order. It changes no mode and no other subject. It's one record of the journal, so a replay has all of it or none, and that's only written after the same list has been passed to the log.
 - A version that's added has at most 1,000 fields and 10 levels, counting those in its references.
 - Registering a schema that the subject already has never gives a new ID or number. Asking for what's already so, as by registering a live schema again, is accepted and changes nothing.
 - A fetch finds the version that was asked for, including `latest`, and is only refused if that's missing or deleted.

@@ -40,6 +40,16 @@ pub fn log_request(
   }
 }
 
+// This only says what's about to be tried. `log_request` says what came of it, unless the server is
+// killed first.
+pub fn log_pending_retirement(subject: Name, numbers: [Number]) {
+  logging.info("deletion pending", [
+    ("subject", "{subject}"),
+    ("version", "all"),
+    ("versions", list_in_full(numbers)),
+  ])
+}
+
 // A text that's put in a log line is cut off at 1,000 bytes, so each number is added by itself.
 fn list_in_full(numbers: [Number]) -> LogLine {
   var listed: LogLine = ""

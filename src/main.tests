@@ -290,14 +290,20 @@ fn with_flaw(line: Str, flaw: Flaw) -> List<u8> {
   }
 }
 
-test "however a change is written and answered, it's logged once, with its subject" (steps: Steps) {
+test "however a change is written and answered, its outcome is logged once, with its subject" (
+  steps: Steps,
+) {
   with_server(() => {
     for at, step in crowded(steps) {
       if step is :get(_, _) | :latest(_) | :get_mode(_) | :by_id(_) | :refs(_) { continue }
       since = checkpoint()
       line = step.line()
       reply = write_bytes("client-{at}", with_flaw(line, sim.one_of(Flaw.all)), 1s)
-      logged = activity_in(since.log_lines())
+      var logged = activity_in(since.log_lines())
+      if reply.bytes().starts_with("OK deleted") {
+        expect logged.remove(0).starts_with("info: deletion pending")
+      }
+
       expect logged.size == 1
       expect logged[0].starts_with(if reply.bytes().starts_with("OK") { "info" } else { "warn" })
       expect logged[0].contains(line.words().list()[1])
@@ -743,7 +749,9 @@ test "a retirement is logged with the versions that it deleted, and so is a refu
     expect activity_in(since.log_lines()) == [
       `warn: deletion refused subject="nobody" version=all reply="ERR missing"`,
       `warn: deletion refused subject="orders" version=all reply="ERR in_use carts 1"`,
+      `info: deletion pending subject="carts" version=all versions=1`,
       `info: deletion subject="carts" version=all versions=1 outcome="deleted"`,
+      `info: deletion pending subject="orders" version=all versions=1,3`,
       `info: deletion subject="orders" version=all versions=1,3 outcome="deleted"`,
       `info: deletion subject="orders" version=all outcome="unchanged"`,
     ]
@@ -755,12 +763,14 @@ test "the log names all 1,000 versions of the largest subject" {
     since = checkpoint()
     retire_the_largest_subject(0)
     listed = up_to_1000.join(",")
-    expect since.log_lines().filter(line => line.contains("deletion"))
-      == [`info: deletion subject="big" version=all versions=` + listed + ` outcome="deleted"`]
+    expect since.log_lines().filter(line => line.contains("deletion")) == [
+      `info: deletion pending subject="big" version=all versions=` + listed,
+      `info: deletion subject="big" version=all versions=` + listed + ` outcome="deleted"`,
+    ]
   })
 }
 
-test "the log has the versions of a retirement that's unconfirmed, but not of one that isn't saved" {
+test "a retirement's outcome has its versions if it's unconfirmed, but not if it isn't saved" {
   with_server(() => {
     expect send("ann", "REGISTER orders id:int") == "OK 1 1 added"
     expect send("ann", "REGISTER orders id:long") == "OK 2 2 added"
@@ -776,7 +786,9 @@ test "the log has the versions of a retirement that's unconfirmed, but not of on
     expect send("ann", "DELETE orders all") == "OK unchanged"
 
     expect activity_in(since.log_lines()) == [
+      `info: deletion pending subject="orders" version=all versions=1,2`,
       `warn: deletion refused subject="orders" version=all reply="ERR not_saved"`,
+      `info: deletion pending subject="orders" version=all versions=1,2`,
       `warn: deletion unconfirmed subject="orders" version=all versions=1,2 reply="ERR unconfirmed"`,
       `info: deletion subject="orders" version=all outcome="unchanged"`,
     ]

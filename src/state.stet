@@ -4,6 +4,7 @@
 import bytes
 import server/config
 import server/wal
+import ./activity
 import ./compatibility { Mode }
 import ./history { Id }
 import ./journal
@@ -132,6 +133,15 @@ pub fn State.submit(edit self, subject: Name, request: Request) -> Answer {
   claim after wal.write returned _ { Registry.apply called }
   claim wal.write.calls.size <= 1
 
+  // **Rule 17.** A retirement can't take effect until the versions that it deletes are logged.
+  claim before wal.write(_) {
+    if request is :retire {
+      any activity.log_pending_retirement(name, numbers) returned _ {
+        name == subject and subjects.lists_live(numbers, was.versions)
+      }
+    }
+  }
+
   // `entries` grows by just what the journal has taken.
   claim every wal.write(record) returned _ {
     @entries.last() is some(entry)
@@ -158,6 +168,7 @@ pub fn State.submit(edit self, subject: Name, request: Request) -> Answer {
     return :not_saved
   }
 
+  if decision.receipt is :retired(numbers) { activity.log_pending_retirement(subject, numbers) }
   _ = wal.write(bytes.encode(entry)) catch e {
     Log.line("can't write to the journal: {e}")
     return :not_saved
