@@ -1,5 +1,5 @@
 // Runs each command on the largest subject that the limits allow: 1,000 versions of 1,000 fields,
-// with names of 128 bytes. In one subject the versions differ in just one field, so that no check
+// with names of 128 bytes. In one subject the versions differ in a field or two, so that no check
 // of compatibility ends early. In another they have no field in common, which takes the most
 // memory.
 import exec
@@ -23,9 +23,14 @@ fn expect_prompt_reply(socket: net.Conn, request: Str, expected: Str) {
   if elapsed > 5s { panic("that's too slow") }
 }
 
-// With its own field first, a version is told from the others at once, so the subject is quick to
-// fill. slow/largest.stet has that field last.
-fn main() { run(version => "{field(1_000 + version)} {shared_fields}") }
+// Version 1,000 has all of this one's fields but the last, so the search for it is at its worst.
+// Yet the subject is quick to fill, since each version lacks one of the first 32 fields, which
+// tells it from most of the others early on.
+fn near_miss(version: Int) -> Text {
+  "{schema(1_000).replace("{field(version % 32)} ", "")} {field(1_000 + version)}"
+}
+
+fn main() { run(near_miss) }
 
 // `filler` gives the first 999 versions.
 pub fn run(filler: fn(Int) -> Text) {
