@@ -130,7 +130,9 @@ At each start, replay checks that every record can come next, so that a new vers
 - The limits on connections: the idle time, the time and size of a line, and `busy`.
 - That `--init` is on disk when it says so, that a crash during it needs no repair, and that it's safe beside another `--init` or a start.
 - The options, the exit codes, and that other users can't read the journal.
-- The largest sizes, and running out of memory. On a subject of a million fields, flat or 10 deep, the slowest command took about 0.2 s, during which other clients wait. Retiring 1,000 versions took about 1 ms, or 30 ms if deleted versions named them half a million times.
+- The rules on memory, which rest on measurements of Stet's runtime. Scripts fill it with schemas of many shapes, restart under the same and lower limits, and watch the peak. Two things have passed the limit when tried by hand. A thousand clients at once took 64.4 MiB under 64M. A start that was short of memory, with some 800,000 subjects that had only a mode, briefly took a third more than its limit. So set `STET_MEMORY` below a container's own limit if you can.
+- That a start after a crash recovers once the disk has room.
+- The largest sizes. On a subject of a million fields, flat or 10 deep, the slowest command took about 0.2 s, during which other clients wait. Retiring 1,000 versions took about 1 ms, or 30 ms if deleted versions named them half a million times.
 
 ## The code
-In src/, `schemas`, `compatibility`, `nesting`, `one_pass`, `history`, `subjects` and `registry` hold the rules, each building on those before, and do no I/O. `references` follows a reference into any subject, and `users` lists the versions that name each one. `state` joins them to the journal, and `journal` says what its entries mean, for the proofs alone. `data_folder` opens the journal or creates it. `protocol`, `talk` and `activity` parse, answer and log requests. NOTES.md has the rules that must always hold, and the answers to what SPEC.md leaves open. The scripts in test/ run the built program, and so does the one in slow/, which is run by hand.
+In src/, `schemas`, `compatibility`, `nesting`, `one_pass`, `history`, `subjects` and `registry` hold the rules, each building on those before, and do no I/O. `references` follows a reference into any subject, and `users` lists the versions that name each one. `state` joins them to the journal, and `journal` says what its entries mean, for the proofs alone. `data_folder` opens the journal or creates it, and `memory` says how much of the limit may be used. `protocol`, `talk` and `activity` parse, answer and log requests. NOTES.md has the rules that must always hold, and the answers to what SPEC.md leaves open. The scripts in test/ run the built program, and so do those in slow/, which are run by hand.
