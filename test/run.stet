@@ -94,7 +94,7 @@ fn main() {
 
   // The journal is in one of two files.
   for half in 0..2 {
-    path: Path = "data/journal.{half}"
+    path: Path = "{server.folder}/journal.{half}"
     var contents = io.read(path)
     if contents.size > 10_000 {
       contents[5_000] ^= 1

@@ -6,6 +6,9 @@ import net
 import settings
 import server/listener
 
+// `init` removes this, so it isn't the name that a real registry has by default.
+pub const folder: Path = "scratch-registry"
+
 fn port() -> net.Port { settings.port("PORT") else panic("PORT isn't set") }
 
 fn with_arguments(arguments: [Text]) -> exec.Command {
@@ -14,14 +17,14 @@ fn with_arguments(arguments: [Text]) -> exec.Command {
 }
 
 pub fn command() -> exec.Command {
-  with_arguments(["--listen", "127.0.0.1:{port()}", "--data", "data"])
+  with_arguments(["--listen", "127.0.0.1:{port()}", "--data", "{folder}"])
 }
 
 // Replaces any registry that the script made earlier.
 pub fn init() {
-  io.remove_tree("data")
-  :started(child) =
-    exec.start(with_arguments(["--init"]), exec.Start {}) else panic("--init didn't start")
+  io.remove_tree(folder)
+  :started(child) = exec.start(with_arguments(["--init", "--data", "{folder}"]), exec.Start {})
+    else panic("--init didn't start")
   if exec.wait_for_end(child) is not :exited(0) { panic("--init failed") }
 }
 
