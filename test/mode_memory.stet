@@ -121,7 +121,7 @@ fn main() {
   try_as_it_grows(new_references, 100)
   try_as_it_grows(new_fields, 0)
   try_as_it_grows(new_fields, 100)
-  try_as_it_grows(shared_references, 230)
+  try_as_it_grows(shared_references, 220)
   try_what_needs_little_room()
   try_with_memory_full()
   try_with_room()
