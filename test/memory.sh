@@ -34,7 +34,13 @@ for n in $(seq 1000); do
 done
 [ "$reply" = 'ERR not_saved' ] || { echo "registration $n gave $reply"; exit 1; }
 
-expect_reply 'MODE another full' 'ERR not_saved'
+# The room that was too little for a large schema may still hold some subjects with no versions.
+for n in $(seq 3000); do
+  ask "MODE another-$n full"
+  [ "$reply" = 'OK full' ] || break
+done
+[ "$reply" = 'ERR not_saved' ] || { echo "new subject $n gave $reply"; exit 1; }
+
 expect_reply 'MODE small full' 'OK full'
 expect_reply 'DELETE small 1' 'OK 1 1 deleted'
 expect_reply 'REGISTER small id:int' 'OK 1 1 restored'
