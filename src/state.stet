@@ -98,7 +98,7 @@ pub fn State.submit(edit self, subject: Name, request: Request) -> Answer {
       or identical(@registry.subject(subject), was)
   }
 
-  // **Rules 7 and 13.** A request that's accepted changes nothing else, in its own subject or in
+  // **Rule 7.** A request that's accepted changes nothing else, in its own subject or in
   // any other.
   claim if result is :accepted(receipt) { @registry.subject(subject).differs_only_by(was, receipt) }
   claim every other: Name {
@@ -133,7 +133,7 @@ pub fn State.submit(edit self, subject: Name, request: Request) -> Answer {
   claim after wal.write returned _ { Registry.apply called }
   claim wal.write.calls.size <= 1
 
-  // **Rule 17.** A retirement can't take effect until the versions that it deletes are logged.
+  // **Rule 13.** A retirement can't take effect until the versions that it deletes are logged.
   claim before wal.write(_) {
     if request is :retire {
       any activity.log_pending_retirement(name, numbers) returned _ {
