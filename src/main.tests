@@ -4,42 +4,17 @@ import runtime
 import sim
 import tasks
 import server/scenarios {
-  CommandResult, check_concurrent, start_command, read_file_bytes, write_file, remove_file,
-  main_host, read_file, run_command, checkpoint, close, kill, power_loss, send_sigterm,
-  set_disk_fault, start, wait, write_bytes, write_bytes_until,
+  check_concurrent, checkpoint, close, kill, main_host, power_loss, read_file, read_file_bytes,
+  remove_file, run_command, send_sigterm, set_disk_fault, start, start_command, wait, write_bytes,
+  write_file,
 }
 import ./model { Link, Model, Shape, Step, Topic, without_conflict }
+import ./scenes/support {
+  Ending, converse, expect_refusal, init, listen, pipeline, restart_after, send, stop_by,
+  with_files, with_server,
+}
 
 with scenarios
-
-// The machine has these files, and nothing runs until the scenario starts it.
-fn with_files(files: [(Str, [u8])], scenario: fn()) {
-  settings: List<Str> = ["--listen", "127.0.0.1:8090", "--data", "reg"]
-  scenarios.run(main, autostart: false, settings: settings, files: files, scenario)
-}
-
-fn init() -> CommandResult { run_command("--init --data reg") }
-
-fn with_server(scenario: fn()) {
-  with_files([], () => {
-    expect init().exit_code == 0
-    start([])
-    scenario()
-  })
-}
-
-// Sends a request on the named connection, which stays open. Returns the reply, which is empty if
-// there wasn't one.
-fn send(connection: Str, request: Str) -> Text {
-  write_bytes(connection, "{request}\n", 40s).bytes().utf8_lossy().trim_end()
-}
-
-// Sends each request in turn, and expects the reply that's beside it.
-fn converse(connection: Str, turns: [(Str, Str)]) {
-  for (request, reply) in turns {
-    expect (request, send(connection, request)[..]) == (request, reply)
-  }
-}
 
 test "IDs count across subjects, and version numbers within one" {
   with_server(() => {
@@ -850,17 +825,6 @@ test "whatever fails, the log lists what a retirement deleted, and doesn't call 
 // This only listens, but it opens the connection if there isn't one.
 fn is_closed(connection: Str) -> Bool { write_bytes(connection, "", 100ms).is_closed() }
 
-// Sends all the requests in one write, and returns their replies.
-fn pipeline(connection: Str, requests: [Text]) -> List<Text> {
-  reply = write_bytes_until(
-    connection,
-    "{requests.join("\n")}\n",
-    40s,
-    so_far => so_far.bytes().count(byte => byte == '\n') >= requests.size,
-  )
-  reply.bytes().utf8_lossy().lines().map(line => copy line)
-}
-
 test "pipelined requests are run and answered in order, however slow the disk is" {
   with_server(() => {
     set_disk_fault(:slow(each(0s, 1s)))
@@ -980,21 +944,6 @@ test "a client has 30 seconds to send a line, even if it keeps sending" {
 
 // ## The journal
 
-type Ending = shutdown | kill | power_loss
-
-fn stop_by(ending: Ending) {
-  match ending {
-    :shutdown => send_sigterm()
-    :kill => kill()
-    :power_loss => power_loss()
-  }
-}
-
-fn restart_after(ending: Ending) {
-  stop_by(ending)
-  start([])
-}
-
 test "a restart brings back every ID, number, mode and deletion" {
   with_server(() => {
     converse("before", [
@@ -1068,7 +1017,7 @@ test "a start that lacks memory is refused, and changes no file" {
     expect send("ann", "REGISTER orders id:int") == "OK 1 1 added"
     stop_by(each(Ending.all))
     runtime.simulate_memory_shortage(true)
-    expect refusal("{listen} --data reg", 1).contains("raise STET_MEMORY")
+    expect expect_refusal("{listen} --data reg", 1).contains("raise STET_MEMORY")
 
     runtime.simulate_memory_shortage(false)
     start([])
@@ -1149,21 +1098,7 @@ test "a shutdown waits for a change that has begun" {
 
 // ## Creating a registry
 
-const listen = "--listen 127.0.0.1:8090"
-
-fn all_files() -> Map<Text, List<u8>> { main_host().edit_disk(disk => copy disk.files) }
-
 fn has_folder(path: Str) -> Bool { main_host().edit_disk(disk => disk.is_folder(path)) }
-
-// Runs a command that has to exit with `code` and change no file. Returns its standard error.
-fn refusal(command: Str, code: Int) -> Text {
-  files = all_files()
-  ran = run_command(command)
-  expect (ran.exit_code, ran.stdout[..]) == (code, "")
-  expect all_files() == files
-  expect not ran.stderr.is_empty()
-  ran.stderr
-}
 
 test "--init creates an empty registry and its folder, which outlast a power failure" {
   with_files([], () => {
@@ -1172,7 +1107,7 @@ test "--init creates an empty registry and its folder, which outlast a power fai
     expect (ran.exit_code, ran.stdout) == (0, "created an empty registry in {folder}\n")
 
     power_loss()
-    _ = refusal("--init --data {folder}", 5)
+    _ = expect_refusal("--init --data {folder}", 5)
     start(["--listen", "127.0.0.1:8090", "--data", folder])
     converse("ann", [("ID 1", "ERR missing"), ("REGISTER orders id:long", "OK 1 1 added")])
   })
@@ -1182,13 +1117,13 @@ test "--init leaves the folder's other files alone" {
   with_files([("reg/notes.txt", "keep me")], () => {
     expect init().exit_code == 0
     expect read_file("reg/notes.txt") == "keep me"
-    expect refusal("--init --data reg", 5).contains("already has a journal")
+    expect expect_refusal("--init --data reg", 5).contains("already has a journal")
   })
 }
 
 test "it takes just one of --init and --listen" {
   with_files([], () => {
-    _ = refusal(each("--init {listen} --data reg", "--init {listen}", "--data reg", ""), 2)
+    _ = expect_refusal(each("--init {listen} --data reg", "--init {listen}", "--data reg", ""), 2)
     expect not has_folder("reg")
   })
 }
@@ -1196,11 +1131,11 @@ test "it takes just one of --init and --listen" {
 test "--init refuses a journal that's in use, or that a server has left" {
   with_server(() => {
     expect send("ann", "REGISTER orders id:long") == "OK 1 1 added"
-    _ = refusal("--init --data reg", 5)
+    _ = expect_refusal("--init --data reg", 5)
     expect send("ann", "ID 1") == "OK 1 1 live orders id:long"
 
     stop_by(each(Ending.all))
-    _ = refusal("--init --data reg", 5)
+    _ = expect_refusal("--init --data reg", 5)
     start([])
     expect send("bo", "ID 1") == "OK 1 1 live orders id:long"
   })
@@ -1208,7 +1143,7 @@ test "--init refuses a journal that's in use, or that a server has left" {
 
 test "--init exits with 1 if it can't write the folder, and works once it can" {
   with_files([("file", "not a folder")], () => {
-    _ = refusal(each("--init --data file", "--init --data file/reg"), 1)
+    _ = expect_refusal(each("--init --data file", "--init --data file/reg"), 1)
     set_disk_fault(each(:full, :error))
     ran = init()
     expect (ran.exit_code, ran.stdout[..]) == (1, "")
@@ -1219,7 +1154,7 @@ test "--init exits with 1 if it can't write the folder, and works once it can" {
 }
 
 fn expect_no_registry(folder: Str) {
-  message = refusal("{listen} --data {folder}", 5)
+  message = expect_refusal("{listen} --data {folder}", 5)
   expect message.contains("in {folder}. Check the path") and message.contains("--init")
 }
 
@@ -1274,8 +1209,8 @@ test "a journal that has been emptied only starts after --init" {
 test "a journal that's emptied under a running server is still in use" {
   with_server(() => {
     cut_journal(0)
-    _ = refusal("--listen 127.0.0.1:8091 --data reg", 3)
-    _ = refusal("--init --data reg", 5)
+    _ = expect_refusal("--listen 127.0.0.1:8091 --data reg", 3)
+    _ = expect_refusal("--init --data reg", 5)
     kill()
   })
 }
@@ -1292,8 +1227,8 @@ test "neither a start nor --init touches a damaged journal" {
     }
 
     write_file("reg/journal.0", file)
-    _ = refusal("{listen} --data reg", 4)
-    _ = refusal("--init --data reg", 5)
+    _ = expect_refusal("{listen} --data reg", 4)
+    _ = expect_refusal("--init --data reg", 5)
   })
 }
 
@@ -1302,7 +1237,7 @@ test "a journal that has lost its spare file is still a registry" {
     expect send("ann", "REGISTER orders id:long") == "OK 1 1 added"
     stop_by(each(Ending.all))
     remove_file("reg/journal.1")
-    _ = refusal("--init --data reg", 5)
+    _ = expect_refusal("--init --data reg", 5)
     start([])
     expect send("bo", "ID 1") == "OK 1 1 live orders id:long"
   })
