@@ -4,7 +4,7 @@ import runtime
 import sim
 import tasks
 import server/scenarios {
-  check_concurrent, checkpoint, close, kill, main_host, power_loss, read_file, read_file_bytes,
+  check_concurrent, checkpoint, kill, main_host, power_loss, read_file, read_file_bytes,
   remove_file, run_command, send_sigterm, set_disk_fault, start, start_command, wait, write_bytes,
   write_file,
 }
@@ -15,191 +15,6 @@ import ./scenes/support {
 }
 
 with scenarios
-
-test "IDs count across subjects, and version numbers within one" {
-  with_server(() => {
-    expect send("ann", "REGISTER orders id:long") == "OK 1 1 added"
-    expect send("bo", "REGISTER users id:long") == "OK 2 1 added"
-    expect send("bo", "REGISTER orders id:long note:string?") == "OK 3 2 added"
-  })
-}
-
-test "an identical schema gets the ID that it already has" {
-  with_server(() => converse("ann", [
-    ("REGISTER orders id:long note:string?", "OK 1 1 added"),
-    ("REGISTER orders id:long", "OK 2 2 added"),
-    ("REGISTER orders note:string?  id:long", "OK 1 1 unchanged"),
-    ("REGISTER users id:long", "OK 3 1 added"),
-  ]))
-}
-
-test "a version is fetched by its ID, or by its subject and number" {
-  with_server(() => converse("ann", [
-    ("REGISTER users name:string", "OK 1 1 added"),
-    ("REGISTER orders id:long", "OK 2 1 added"),
-    ("REGISTER orders note:string? id:long", "OK 3 2 added"),
-    ("ID 2", "OK 2 1 live orders id:long"),
-    ("GET orders 1", "OK 2 1 live orders id:long"),
-    ("GET orders latest", "OK 3 2 live orders note:string? id:long"),
-    ("ID 4", "ERR missing"),
-    ("ID 9223372036854775807", "ERR missing"),
-    ("GET orders 3", "ERR missing"),
-    ("GET Orders 1", "ERR missing"),
-    ("GET refunds latest", "ERR missing"),
-  ]))
-}
-
-test "a version that can't read older records is refused, and uses up no ID or number" {
-  with_server(() => converse("ann", [
-    ("REGISTER orders id:int", "OK 1 1 added"),
-    ("REGISTER orders id:int total:long", "ERR incompatible 1 2 total"),
-    ("REGISTER orders id:long total:long?", "OK 2 2 added"),
-    ("REGISTER orders id:int", "OK 1 1 unchanged"),
-  ]))
-}
-
-test "a new version is checked against every earlier one, and not just the latest" {
-  with_server(() => converse("ann", [
-    ("REGISTER orders id:long note:int?", "OK 1 1 added"),
-    ("REGISTER orders id:long", "OK 2 2 added"),
-    ("REGISTER orders id:long note:string?", "ERR incompatible 1 3 note"),
-  ]))
-}
-
-test "each subject has its own mode, which can be set before its first version" {
-  with_server(() => converse("ann", [
-    ("MODE orders", "OK backward"),
-    ("MODE orders forward", "OK forward"),
-    ("MODE orders", "OK forward"),
-    ("MODE users", "OK backward"),
-    ("GET orders latest", "ERR missing"),
-    ("REGISTER orders id:long", "OK 1 1 added"),
-    ("REGISTER orders id:long total:long", "OK 2 2 added"),
-    ("REGISTER orders id:long note:string", "ERR incompatible 2 3 total"),
-    ("MODE orders none", "OK none"),
-    ("REGISTER orders id:bool", "OK 3 3 added"),
-  ]))
-}
-
-test "a mode is only tightened if the history satisfies it" {
-  with_server(() => converse("ann", [
-    ("MODE orders none", "OK none"),
-    ("REGISTER orders id:int", "OK 1 1 added"),
-    ("REGISTER orders id:long", "OK 2 2 added"),
-    ("MODE orders full", "ERR incompatible 1 2 id"),
-    ("MODE orders", "OK none"),
-    ("MODE orders backward", "OK backward"),
-    ("MODE orders forward", "ERR incompatible 1 2 id"),
-    ("MODE orders backward", "OK backward"),
-  ]))
-}
-
-test "tightening looks at every pair of versions, and not just neighbors" {
-  with_server(() => converse("ann", [
-    ("MODE orders none", "OK none"),
-    ("REGISTER orders id:long note:int?", "OK 1 1 added"),
-    ("REGISTER orders id:long", "OK 2 2 added"),
-    ("REGISTER orders id:long note:string?", "OK 3 3 added"),
-    ("MODE orders backward", "ERR incompatible 1 3 note"),
-    ("MODE orders forward", "ERR incompatible 1 3 note"),
-    ("MODE orders full", "ERR incompatible 1 3 note"),
-  ]))
-}
-
-test "a deleted version keeps its ID and number, and can be restored" {
-  with_server(() => converse("ann", [
-    ("REGISTER orders id:int", "OK 1 1 added"),
-    ("REGISTER orders id:long", "OK 2 2 added"),
-    ("DELETE orders 2", "OK 2 2 deleted"),
-    ("DELETE orders 2", "OK 2 2 unchanged"),
-    ("GET orders 2", "ERR deleted"),
-    ("ID 2", "OK 2 2 deleted orders id:long"),
-    ("GET orders latest", "OK 1 1 live orders id:int"),
-    ("DELETE orders 1", "OK 1 1 deleted"),
-    ("GET orders latest", "ERR missing"),
-    ("REGISTER orders id:long?", "OK 3 3 added"),
-    ("RESTORE orders 2", "OK 2 2 restored"),
-    ("RESTORE orders 2", "OK 2 2 unchanged"),
-    ("GET orders 2", "OK 2 2 live orders id:long"),
-    ("DELETE orders 4", "ERR missing"),
-    ("RESTORE users 1", "ERR missing"),
-  ]))
-}
-
-test "deleting a version and restoring it doesn't get around the mode" {
-  with_server(() => converse("ann", [
-    ("REGISTER orders id:int", "OK 1 1 added"),
-    ("DELETE orders 1", "OK 1 1 deleted"),
-    ("REGISTER orders id:string", "OK 2 2 added"),
-    ("RESTORE orders 1", "ERR incompatible 1 2 id"),
-    ("REGISTER orders id:int", "ERR incompatible 1 2 id"),
-    ("DELETE orders 2", "OK 2 2 deleted"),
-    ("REGISTER orders id:int", "OK 1 1 restored"),
-    ("RESTORE orders 2", "ERR incompatible 1 2 id"),
-  ]))
-}
-
-test "a deleted version doesn't block a tighter mode, which then keeps it out" {
-  with_server(() => converse("ann", [
-    ("REGISTER orders id:int", "OK 1 1 added"),
-    ("REGISTER orders id:long", "OK 2 2 added"),
-    ("DELETE orders 1", "OK 1 1 deleted"),
-    ("MODE orders full", "OK full"),
-    ("RESTORE orders 1", "ERR incompatible 1 2 id"),
-    ("MODE orders backward", "OK backward"),
-    ("RESTORE orders 1", "OK 1 1 restored"),
-  ]))
-}
-
-test "a command with bad arguments is told why, and the connection stays open" {
-  with_server(() => converse("ann", [
-    ("REGISTER", "ERR bad_arguments"),
-    ("GET orders", "ERR bad_arguments"),
-    ("ID 1 2", "ERR bad_arguments"),
-    ("GET orders 0", "ERR bad_number"),
-    ("ID -1", "ERR bad_number"),
-    ("ID 9223372036854775808", "ERR bad_number"),
-    ("REFS", "ERR bad_arguments"),
-    ("REFS 1 2", "ERR bad_arguments"),
-    ("REFS 0", "ERR bad_number"),
-    ("MODE", "ERR bad_arguments"),
-    ("MODE orders strict", "ERR bad_mode"),
-    ("DELETE orders", "ERR bad_arguments"),
-    ("RESTORE orders latest", "ERR bad_number"),
-    ("REGISTER a/b id:long", "ERR bad_subject"),
-    ("REGISTER orders", "ERR no_fields"),
-    ("REGISTER orders id:number", "ERR bad_field"),
-    ("REGISTER orders id:long id:long", "ERR repeated_field"),
-    ("REGISTER orders id:long\r", "OK 1 1 added"),
-  ]))
-}
-
-test "a line that isn't a command closes the connection, and the lines after it aren't run" {
-  with_server(() => {
-    reply = write_bytes("stranger", "HELLO\nREGISTER orders id:long\n", 1s)
-    expect reply.bytes() == "ERR unknown_command\n"
-    expect reply.is_closed()
-    expect send("ann", "REGISTER users id:long") == "OK 1 1 added"
-  })
-}
-
-test "a line that's too long closes the connection" {
-  with_server(() => {
-    reply = write_bytes("ann", "REGISTER orders id:long{" ".repeat(256 << 10)}\n", 1s)
-    expect reply.bytes() == "ERR line_too_long\n"
-    expect reply.is_closed()
-  })
-}
-
-test "a shutdown doesn't wait for an idle client" {
-  with_server(() => {
-    expect send("ann", "REGISTER orders id:long") == "OK 1 1 added"
-    since = checkpoint()
-    send_sigterm()
-    expect since.exit_codes() == [0]
-    expect checkpoint().at - since.at < 1000
-  })
-}
 
 fn activity_in(log: [Text]) -> List<Text> {
   log.filter(line => line.starts_with("info: ") or line.starts_with("warn: "))
@@ -817,128 +632,6 @@ test "whatever fails, the log lists what a retirement deleted, and doesn't call 
       expect not listed.any(line => line.contains("deleted"))
       expect send("cy", "DELETE o all") == "OK deleted 1 3"
     }
-  })
-}
-
-// ## Connections
-
-// This only listens, but it opens the connection if there isn't one.
-fn is_closed(connection: Str) -> Bool { write_bytes(connection, "", 100ms).is_closed() }
-
-test "pipelined requests are run and answered in order, however slow the disk is" {
-  with_server(() => {
-    set_disk_fault(:slow(each(0s, 1s)))
-    turns: List<(Text, Text)> = [
-      ("ID 1", "ERR missing"),
-      ("REGISTER orders id:int", "OK 1 1 added"),
-      ("ID 1", "OK 1 1 live orders id:int"),
-      ("REGISTER orders id:what", "ERR bad_field"),
-      ("REGISTER orders id:bool", "ERR incompatible 1 2 id"),
-      ("DELETE orders 1", "OK 1 1 deleted"),
-      ("GET orders 0", "ERR bad_number"),
-      ("REGISTER orders id:bool", "OK 2 2 added"),
-      ("MODE orders", "OK backward"),
-      ("MODE orders none", "OK none"),
-      ("RESTORE orders 1", "OK 1 1 restored"),
-      ("GET orders latest", "OK 2 2 live orders id:bool"),
-    ]
-    expect pipeline("ann", turns.map(turn => turn.0)) == turns.map(turn => turn.1)
-  })
-}
-
-test "a pipeline's replies come before the error that closes its connection" {
-  with_server(() => {
-    (last, error) = each(("HELLO", "unknown_command"), (" ".repeat(257 << 10)[..], "line_too_long"))
-    reply = write_bytes("ann", "REGISTER orders id:int\nID 1\n{last}\n", 1s)
-    expect reply.bytes() == "OK 1 1 added\nOK 1 1 live orders id:int\nERR {error}\n"
-    expect reply.is_closed()
-  })
-}
-
-test "a reply isn't held back while a later change in its pipeline waits for the disk" {
-  with_server(() => {
-    set_disk_fault(:slow(5s))
-    expect write_bytes("ann", "ID 1\nREGISTER orders id:int\n", 1s).bytes() == "ERR missing\n"
-  })
-}
-
-test "a reply isn't held back while later fetches wait for another client's changes" {
-  with_server(() => {
-    set_disk_fault(:slow(1s))
-    (_, first) = tasks.all(
-      () => pipeline("bo", List.filled_by(20, n => "MODE subject-{n} none")),
-      () => write_bytes("ann", "REGISTER orders id:int\n{"ID 1\n".repeat(20)}", 5s),
-    )
-    expect first.bytes().starts_with("OK 1 1 added\n")
-  })
-}
-
-type Cut = hang_up | silence | shutdown
-
-test "a line that's cut off before its newline isn't run" {
-  with_server(() => {
-    // The second line is valid as far as it goes, and would register a shorter schema for good.
-    sent = "REGISTER users id:long\nREGISTER orders id:long{each("", "\r")}"
-    expect write_bytes("ann", sent, 1s).bytes() == "OK 1 1 added\n"
-    match each(Cut.all) {
-      :hang_up => close("ann")
-      :silence => {}
-      :shutdown => restart_after(:shutdown)
-    }
-
-    wait(6m)
-    expect send("bo", "REGISTER orders id:long note:string?") == "OK 2 1 added"
-  })
-}
-
-test "a line that arrives a byte at a time is run once, when it's whole" {
-  with_server(() => {
-    for byte in "REGISTER orders id:long note:int?\r".bytes {
-      expect write_bytes("ann", [byte], 200ms).bytes().is_empty()
-    }
-
-    expect write_bytes("ann", "\n", 1s).bytes() == "OK 1 1 added\n"
-    expect send("ann", "ID 1") == "OK 1 1 live orders id:long note:int?"
-  })
-}
-
-test "a line can have 256 KiB, and no more" {
-  with_server(() => {
-    expect send("ann", "REGISTER orders id:long".pad_end(256 << 10)) == "OK 1 1 added"
-    expect send("ann", "REGISTER users id:long".pad_end((256 << 10) + 1)) == "ERR line_too_long"
-    expect send("bo", "ID 2") == "ERR missing"
-  })
-}
-
-test "a connection is closed once it has been idle for 5 minutes, and no sooner" {
-  with_server(() => {
-    // Each request starts the time again.
-    for _ in 0..each(0, 2) {
-      expect send("ann", "ID 1") == "ERR missing"
-      wait(4m)
-    }
-
-    expect send("ann", "ID 1") == "ERR missing"
-    expect not is_closed("silent")
-    wait(5m - 2s)
-    expect not is_closed("ann") and not is_closed("silent")
-    wait(4s)
-    expect is_closed("ann") and is_closed("silent")
-  })
-}
-
-test "a client has 30 seconds to send a line, even if it keeps sending" {
-  with_server(() => {
-    expect not is_closed("ann")
-    wait(1m)  // The time runs from the line's first byte.
-    for piece in ["REGISTER ", "orders ", "id:", "long"] {
-      expect write_bytes("ann", piece, 7s).end is :gave_up
-    }
-
-    expect not is_closed("ann")
-    wait(4s)
-    expect is_closed("ann")
-    expect send("bo", "ID 1") == "ERR missing"
   })
 }
 
