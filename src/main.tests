@@ -1,5 +1,4 @@
 // These tests run the real main on a simulated network, disk and clock.
-import concurrency_check { Call, Timing }
 import runtime
 import sim
 import tasks
@@ -8,7 +7,7 @@ import server/scenarios {
   remove_file, run_command, send_sigterm, set_disk_fault, start, start_command, wait, write_bytes,
   write_file,
 }
-import ./model { Link, Model, Shape, Step, Topic, without_conflict }
+import ./scenes/random_steps { Steps, crowded }
 import ./scenes/support {
   Ending, converse, expect_refusal, init, listen, pipeline, restart_after, send, stop_by,
   with_files, with_server,
@@ -296,21 +295,6 @@ test "a version can't be deleted while a live one names it, and is told of the l
   })
 }
 
-test "if a part is named and deleted at the same moment, just one of the two goes through" {
-  with_server(() => {
-    expect send("ann", "REGISTER part x:int") == "OK 1 1 added"
-    (named, deleted) = simulate(
-      only: [],
-      () => tasks.all(
-        () => send("bo", "REGISTER whole p:part@1"),
-        () => send("cy", "DELETE part 1"),
-      ),
-    )
-    expect (named[..], deleted[..]) is ("OK 2 1 added", "ERR in_use whole 1")
-      | ("ERR deleted_reference part 1", "OK 1 1 deleted")
-  })
-}
-
 // The next ID has to be `first_id`.
 fn reach_the_limits(connection: Str, first_id: Int) {
   fields = List.filled_by(499, at => "f{at + 1}:int").join(" ")
@@ -501,24 +485,6 @@ test "a retirement that the disk has no room for deletes nothing" {
     wait(5s)
     if each(false, true) { restart_after(:kill) }
     expect send("bo", "DELETE orders all") == "OK deleted 1 2"
-  })
-}
-
-test "a version that's registered as its subject is retired is either deleted and listed, or live" {
-  with_server(() => {
-    retire_orders()
-    begin_orders_afresh()
-    (added, retired) = simulate(
-      only: [],
-      () => tasks.all(
-        () => send("cy", "REGISTER orders id:bytes"),
-        () => send("di", "DELETE orders all"),
-      ),
-    )
-    expect added == "OK 6 5 added"
-    expect (retired[..], send("ann", "GET orders latest")[..]) is ("OK deleted 4 5", "ERR missing")
-      | ("OK deleted 4", "OK 6 5 live orders id:bytes")
-    expect send("ann", "GET orders 4") == "ERR deleted"
   })
 }
 
@@ -1000,299 +966,5 @@ test "whatever cuts a start off, the registry is still there" {
 
     restart_after(:power_loss)
     expect send("bo", "MODE orders") == if has_change { "OK full" } else { "OK backward" }
-  })
-}
-
-// ## Against the model
-
-// The longer a history is meant to grow, the less often it's retired.
-fn random_deletion(topic: Topic, number: model.Ordinal, highest: Int) -> Step {
-  if Sim.below(highest) == 0 { :retire(topic) } else { :delete(topic, number) }
-}
-
-// Most steps are changes to one subject, so that its history grows long enough to matter.
-fn random_step(highest: Int = 4) -> Step {
-  topic: Topic = if Sim.below(4) == 0 { :users } else { :orders }
-  number = model.Ordinal(1 + Sim.below(highest))
-  match Sim.below(14) {
-    0..=4 => :register(topic, Shape {
-      a: sim.one_of(model.Slot.all),
-      b: sim.one_of([model.Slot.absent, :maybe_int, :maybe_string]),
-    })
-    5 | 6 => :set_mode(topic, sim.one_of(model.Level.all))
-    7 | 8 => random_deletion(topic, number, highest)
-    9 => :restore(topic, number)
-    10 => :get(topic, number)
-    11 => :latest(topic)
-    12 => :get_mode(topic)
-    else => :by_id(number)
-  }
-}
-
-type Steps = List<Step> where it.size <= 10
-
-fn crowded(steps: [Step]) -> List<Step> { steps.map(step => step.among_first_four()) }
-
-test "the server agrees with the model, across restarts" (opening: Steps, ending: Ending) {
-  with_server(() => {
-    var expected = Model {}
-    for round in 0..3 {
-      steps = if round == 0 { crowded(opening) } else { List.filled_by(25, _ => random_step()) }
-      for step in steps {
-        line = step.line()
-        expect (line, without_conflict(send("client-{round}", line))) == (line, expected.run(step))
-      }
-
-      restart_after(ending)
-    }
-  })
-}
-
-fn expect_agreement(connection: Str, edit expected: Model, steps: [Step]) {
-  replies = pipeline(connection, steps.map(step => step.line()))
-  expect replies.size == steps.size
-  for at, step in steps {
-    expect (step.line(), without_conflict(replies[at])) == (step.line(), expected.run(step))
-  }
-}
-
-// One subject starts with all 36 schemas and no mode. The other has those that its mode admits.
-fn long_opening(level: model.Level) -> List<Step> {
-  var steps: List<Step> = [:set_mode(:orders, :off), :set_mode(:users, level)]
-  for a in model.Slot.all {
-    for b in model.Slot.all {
-      steps.extend([:register(:orders, Shape { a, b }), :register(:users, Shape { a, b })])
-    }
-  }
-
-  steps
-}
-
-test "a long history agrees with the model in full, before and after each restart" (
-  level: model.Level,
-  ending: Ending,
-) {
-  with_server(() => {
-    var expected = Model {}
-    expect_agreement("opener", edit expected, long_opening(level))
-    for round in 0..2 {
-      expect_agreement("writer-{round}", edit expected, List.filled_by(80, _ => random_step(38)))
-      expect_agreement("writer-{round}", edit expected, expected.audit())
-      restart_after(ending)
-      expect_agreement("auditor-{round}", edit expected, expected.audit())
-    }
-  })
-}
-
-// Most schemas name a version, and few break a mode in their own fields, so that it comes down to
-// what's inside.
-fn random_nested_step(highest: Int) -> Step {
-  topic = sim.one_of(Topic.all)
-  number = model.Ordinal(1 + Sim.below(highest))
-  match Sim.below(12) {
-    0..=5 => {
-      link = Link {
-        topic: sim.one_of(Topic.all),
-        number,
-        is_list: Sim.below(8) == 0,
-        is_optional: Sim.below(8) > 0,
-      }
-
-      a = sim.one_of([model.Slot.absent, :absent, :maybe_int, :maybe_long])
-      :register(topic, Shape { a, b: :absent, c: if Sim.below(4) > 0 { link } else { none } })
-    }
-    6 => :set_mode(topic, sim.one_of(model.Level.all))
-    7..=9 => random_deletion(topic, number, highest)
-    10 => :restore(topic, number)
-    else => :refs(number)
-  }
-}
-
-test "records inside records agree with the model in full, before and after each restart" (
-  levels: (model.Level, model.Level),
-  ending: Ending,
-) {
-  with_server(() => {
-    var expected = Model {}
-    expect_agreement("opener", edit expected, [
-      :set_mode(:orders, levels.0),
-      :set_mode(:users, levels.1),
-    ])
-    for round in 0..2 {
-      steps = List.filled_by(60, at => random_nested_step(2 + (60 * round + at) / 12))
-      expect_agreement("writer-{round}", edit expected, steps)
-      restart_after(ending)
-      expect_agreement("auditor-{round}", edit expected, expected.audit())
-    }
-  })
-}
-
-// ## Clients that act at once
-
-type Turn = Call<Step, Text>
-
-// Takes each step on a new connection, since a fault may have ended the last one. A turn has no
-// result if the client can't tell whether it happened.
-fn take_turns(client: Str, steps: [Step]) -> List<Turn> {
-  var turns = List<Turn>()
-  for at, next in steps {
-    turns.push(concurrency_check.call_or_unknown(next, Timing { gaps: [0s, 0s, 1ms] }, step => {
-      // A simulation may cancel this closure, and a scene gives up if one of its waits is canceled.
-      reply = without_conflict(tasks.uncanceled(1m, () => send("{client}-{at}", step.line())))
-      if reply == "" or reply == "ERR unconfirmed" { none } else { reply }
-    }))
-  }
-
-  turns
-}
-
-fn take_turns_at_once(plans: [List<Step>]) -> List<List<Turn>> {
-  tasks.map_index(plans.size, i => take_turns("client-{i}", plans[i]))
-}
-
-// Cuts the power, and then reads back what the server replays. Some order of all the turns has to
-// explain both what the clients were told and what was read back.
-fn expect_one_order_after_replay(take history: List<List<Turn>>) {
-  restart_after(:power_loss)
-  var audit: List<Step> = [:get_mode(:orders), :get_mode(:users), :latest(:orders), :latest(:users)]
-  for id in 1..=4 { audit.push(:by_id(id)) }
-  read_back = take_turns("auditor", audit)
-  expect read_back.all(turn => turn.result is not none)
-  history.push(read_back)
-
-  violation = concurrency_check.find_violation(
-    Model {},
-    concurrency_check.merge(history),
-    (expected, turn) => turn.result == "ERR not_saved" or turn.result == expected.run(turn.request),
-  )
-  expect violation is none
-}
-
-fn expect_all_answered(history: [List<Turn>]) {
-  for turns in history {
-    expect turns.all(turn => turn.result is some(reply) and reply != "ERR not_saved")
-  }
-}
-
-const narrow = Shape { a: :int, b: :absent }
-const wide = Shape { a: :long, b: :absent }
-const wordy = Shape { a: :maybe_string, b: :absent }
-
-test "registrations that race match some order of the same calls, and so does their replay" {
-  with_server(() => {
-    history = simulate(only: [], () => take_turns_at_once([
-      [:register(:orders, narrow), :register(:users, wide)],
-      [:register(:orders, narrow), :register(:orders, wide)],
-      [:register(:orders, wordy), :register(:users, narrow)],
-      [:set_mode(:orders, :full), :by_id(2)],
-    ]))
-    expect_all_answered(history)
-    expect_one_order_after_replay(history)
-  })
-}
-
-test "any commands that race match some order of the same calls" (opening: Steps) {
-  with_server(() => {
-    opened = take_turns("opener", crowded(opening))
-    plans = List.filled_by(3, _ => List.filled_by(4, _ => random_step()))
-    history = [opened] + take_turns_at_once(plans)
-    expect_all_answered(history)
-    expect_one_order_after_replay(history)
-  })
-}
-
-// This runs many times, with a crash, a power loss, a full disk or a failed sync at each write and
-// sync in turn.
-test "whatever fails, a replay keeps all that racing clients were told" {
-  with_server(() => {
-    opened = take_turns("opener", [:register(:users, narrow)])
-    raced = simulate(() => take_turns_at_once([
-      [:register(:orders, narrow), :delete(:users, 1)],
-      [:register(:users, wide), :set_mode(:orders, :full)],
-      [:by_id(2), :by_id(3)],
-    ]))
-
-    // A failed sync can leave bytes that only look saved, so this writes after them.
-    wait(1m)
-    closed = take_turns("closer", [:register(:orders, narrow), :set_mode(:users, :off)])
-    expect_all_answered([opened, closed])
-    expect_one_order_after_replay([opened, closed] + raced)
-  })
-}
-
-const whole = Shape { a: :absent, b: :absent, c: Link { topic: :users, number: 1 } }
-
-test "clients that name, delete and restore the same parts match some order of the same calls" {
-  with_server(() => {
-    opened = take_turns("opener", [
-      :register(:users, narrow),
-      :register(:orders, whole),
-      :delete(:orders, 1),
-    ])
-    history = [opened] + simulate(only: [], () => take_turns_at_once([
-      [:restore(:orders, 1), :delete(:orders, 1)],
-      [:delete(:users, 1), :restore(:users, 1)],
-      [:register(:orders, Shape { ..whole, a: :maybe_int }), :refs(3)],
-      [:register(:orders, whole), :delete(:users, 1)],
-    ]))
-    expect_all_answered(history)
-    expect_one_order_after_replay(history)
-  })
-}
-
-test "whatever fails while a part is named and deleted, no live version names a deleted one" {
-  with_server(() => {
-    opened = take_turns("opener", [:register(:users, narrow)])
-    raced = simulate(() => take_turns_at_once([
-      [:register(:orders, whole), :delete(:orders, 1)],
-      [:delete(:users, 1), :delete(:users, 1)],
-    ]))
-
-    wait(1m)
-    closed =
-      take_turns("closer", [:set_mode(:users, :off), :restore(:orders, 1), :delete(:users, 1)])
-    expect_all_answered([opened, closed])
-    expect_one_order_after_replay([opened, closed] + raced)
-    expect not send("ann", "GET orders 1").starts_with("OK")
-      or send("ann", "GET users 1").starts_with("OK")
-  })
-}
-
-const three_orders: List<Step> = [
-  :register(:orders, narrow),
-  :register(:orders, wide),
-  :register(:orders, Shape { ..wide, b: :maybe_int }),
-]
-
-test "clients that retire, name and restore a subject match some order of the same calls" {
-  with_server(() => {
-    opened = take_turns("opener", three_orders)
-    user = Shape { ..whole, c: Link { topic: :orders, number: 2 } }
-    history = [opened] + simulate(only: [], () => take_turns_at_once([
-      [:retire(:orders), :retire(:orders)],
-      [:register(:users, user), :retire(:users)],
-      [:restore(:orders, 2), :retire(:orders)],
-      [:get(:orders, 1), :get(:orders, 3), :latest(:orders)],
-    ]))
-    expect_all_answered(history)
-    expect_one_order_after_replay(history)
-  })
-}
-
-// This runs many times, with a crash, a power loss, a full disk or a failed sync at each write and
-// sync in turn.
-test "whatever fails, a subject is retired whole or not at all" {
-  with_server(() => {
-    opened = take_turns("opener", three_orders + [:register(:users, narrow)])
-    raced = simulate(() => take_turns_at_once([
-      [:retire(:orders)],
-      [:get(:orders, 1), :get(:orders, 3), :latest(:orders)],
-    ]))
-
-    wait(1m)
-    closed = take_turns("closer", [:set_mode(:users, :off)])
-    expect_all_answered([opened, closed])
-    expect_one_order_after_replay([opened, closed] + raced)
-    expect send("ann", "DELETE orders all") is "OK deleted 1 2 3" | "OK unchanged"
   })
 }
