@@ -7,6 +7,30 @@ with scenarios
 
 // ## Reading a line
 
+test "a subject or a field may be named like a word of the protocol" {
+  with_server(() => converse("ann", [
+    ("REGISTER all x:int", "OK 1 1 added"),
+    ("REGISTER latest int:all@1", "OK 2 1 added"),
+    ("GET latest latest", "OK 2 1 live latest int:all@1"),
+    ("DELETE all all", "ERR in_use latest 1"),
+    ("DELETE latest all", "OK deleted 1"),
+    ("DELETE all all", "OK deleted 1"),
+    ("MODE full", "OK backward"),
+    ("MODE full none", "OK none"),
+    ("MODE full", "OK none"),
+  ]))
+}
+
+test "a line may have tabs and extra spaces, and a number may have leading zeros but no sign" {
+  with_server(() => converse("ann", [
+    ("  REGISTER\to\tid:int  ", "OK 1 1 added"),
+    ("GET o 01", "OK 1 1 live o id:int"),
+    ("ID 001", "OK 1 1 live o id:int"),
+    ("DELETE o 01", "OK 1 1 deleted"),
+    ("ID +1", "ERR bad_number"),
+  ]))
+}
+
 test "a command with bad arguments is told why, and the connection stays open" {
   with_server(() => converse("ann", [
     ("REGISTER", "ERR bad_arguments"),

@@ -1,6 +1,8 @@
 // What the journal keeps across a restart, and what clients are told when the disk fails.
 import tasks
-import server/scenarios { kill, send_sigterm, set_disk_fault, start, wait, write_bytes }
+import server/scenarios {
+  read_file_bytes, write_file, kill, send_sigterm, set_disk_fault, start, wait, write_bytes,
+}
 import ../main
 import ./support { Ending, converse, pipeline, restart_after, send, with_server }
 
@@ -58,6 +60,27 @@ test "a journal that an earlier build wrote still gives the same IDs" {
     ("MODE invoices", "OK backward"),
     ("REGISTER orders id:long total:long?", "OK 5 3 added"),
   ]))
+}
+
+test "a server that's started on a backup gives the later IDs to other schemas" {
+  with_server(() => {
+    expect send("ann", "REGISTER a x:int") == "OK 1 1 added"
+    send_sigterm()
+    for name in ["journal.0", "journal.1", "journal.end"] {
+      write_file("backup/{name}", read_file_bytes("reg/{name}") else panic("there's no {name}"))
+    }
+
+    start([])
+    expect send("bo", "REGISTER b x:int") == "OK 2 1 added"
+    send_sigterm()
+
+    start(["--listen", "127.0.0.1:8090", "--data", "backup"])
+    converse("cy", [
+      ("ID 1", "OK 1 1 live a x:int"),
+      ("ID 2", "ERR missing"),
+      ("REGISTER c x:int", "OK 2 1 added"),
+    ])
+  })
 }
 
 test "a shutdown waits for a change that has begun" {

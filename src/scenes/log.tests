@@ -50,6 +50,27 @@ test "each registration, refusal and mode change is logged with its subject and 
   })
 }
 
+test "a deleted schema that's refused is logged with the number that it already has" {
+  with_server(() => {
+    // Version 3 breaks the mode with both 1 and 2. A change of mode names the nearer one, and a
+    // registration names the older one.
+    converse("ann", [
+      ("MODE s none", "OK none"),
+      ("REGISTER s a:int", "OK 1 1 added"),
+      ("REGISTER s a:int b:int?", "OK 2 2 added"),
+      ("REGISTER s a:string", "OK 3 3 added"),
+      ("MODE s backward", "ERR incompatible 2 3 a"),
+      ("DELETE s 3", "OK 3 3 deleted"),
+      ("MODE s backward", "OK backward"),
+    ])
+
+    since = checkpoint()
+    expect send("ann", "REGISTER s a:string") == "ERR incompatible 1 3 a"
+    expect activity_in(since.log_lines())
+      == [`warn: registration refused subject="s" version=3 reply="ERR incompatible 1 3 a"`]
+  })
+}
+
 test "a refusal for a reference or a limit is logged with its subject and version" {
   with_server(() => {
     converse("ann", [
