@@ -1,4 +1,5 @@
-// A registry that filled up under a limit starts again under that limit, with every ID.
+// **Rule 15.** A registry that filled up under a limit starts again under that limit, with every
+// ID.
 import exec
 import tasks
 import ./support/load { smallest_limit }
@@ -50,8 +51,8 @@ fn main() {
   restart_after_growing_while_busy()
   fill_and_restart(smallest_limit, load.large)
 
-  // Tables and texts have the most spare room just past a power of two. slow/memory.stet has the
-  // small schemas, which take long to fill the memory.
+  // Tables and texts have the most spare room just past a power of two. slow/memory_at_restart.stet
+  // has the small schemas, which take long to fill the memory.
   for (field_count, name_size) in [(513, 17), (257, 3), (129, 65), (65, 33)] {
     fill_and_restart(smallest_limit, load.schema(field_count, name_size))
   }

@@ -1,4 +1,4 @@
-// No request takes the server past its memory limit. A change of mode needs the most.
+// **Rule 16.** No request takes the server past its memory limit. A change of mode needs the most.
 import net
 import ./support/load
 import ./support/server

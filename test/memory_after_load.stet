@@ -1,5 +1,5 @@
-// Once a busy spell is over, a lone client can fetch every schema, even if memory is full. That
-// goes for any limit under which the server starts.
+// **Rule 14.** Once a busy spell is over, a lone client can fetch every schema, even if memory is
+// full. That goes for any limit under which the server starts.
 import exec
 import ./support/load { large }
 import ./support/server

@@ -1,4 +1,5 @@
-// A start either has the memory to serve its registry, or is refused and loses nothing.
+// **Rule 14.** A start either has the memory to serve its registry, or is refused and loses
+// nothing.
 import exec
 import ./support/load { large, smallest_limit }
 import ./support/server

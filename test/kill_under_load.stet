@@ -1,5 +1,6 @@
-// Many clients register at once on real sockets, and the server is killed while they do. After a
-// restart, every ID and number that a client was told has to fetch that client's schema.
+// **Rules 5 and 6.** Many clients register at once on real sockets, and the server is killed while
+// they do. After a restart, every ID and number that a client was told has to fetch that client's
+// schema. A start on that journal is then refused while it's in use, and once it's damaged.
 import conns { Conns }
 import exec
 import io
