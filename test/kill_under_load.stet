@@ -64,11 +64,6 @@ fn parse_reply(reply: Str, take sent: Text) -> Confirmed {
   }
 }
 
-fn expect_exit_code(code: Int, why: Str) {
-  :started(child) = exec.start(server.command(), exec.Start {}) else panic("it didn't start")
-  if exec.wait_for_end(child) != :exited(code) { panic("wrong exit code when {why}") }
-}
-
 fn main() {
   server.init()
   first = server.start()
@@ -90,7 +85,7 @@ fn main() {
     )
   }
 
-  expect_exit_code(3, "another server has the journal")
+  server.expect_exit_code(3, server.serving())  // The second server has the journal.
   if exec.stop(second, :term, 10s) is not :exited(0) { panic("the server didn't stop cleanly") }
 
   // The journal is in one of two files.
@@ -103,5 +98,5 @@ fn main() {
     }
   }
 
-  expect_exit_code(4, "the journal is damaged")
+  server.expect_exit_code(4, server.serving())
 }

@@ -3,9 +3,9 @@
 // of compatibility ends early. In another they have no field in common, which takes the most
 // memory.
 import exec
-import net
 import ./support/server
 
+const time_limit = 5s
 const subject = "s".repeat(128)
 
 fn field(number: Int) -> Text { "{"{number}".pad_start(128, 'f')}:string?" }
@@ -13,15 +13,6 @@ fn field(number: Int) -> Text { "{"{number}".pad_start(128, 'f')}:string?" }
 const shared_fields = List.filled_by(999, field).join(" ")
 
 pub fn schema(version: Int) -> Text { "{shared_fields} {field(1_000 + version)}" }
-
-// Other clients wait while a command runs, so none may take long.
-fn expect_prompt_reply(socket: net.Conn, request: Str, expected: Str) {
-  began = Clock.monotonic()
-  server.expect_reply(socket, request, expected)
-  elapsed = Clock.monotonic() - began
-  Log.line("{request.first_bytes(8)} took {elapsed}")
-  if elapsed > 5s { panic("that's too slow") }
-}
 
 // Version 1,000 has all of this one's fields but the last, so the search for it is at its worst.
 // Yet the subject is quick to fill, since each version lacks one of the first 32 fields, which
@@ -42,7 +33,7 @@ pub fn run(filler: fn(Int) -> Text) {
     server.expect_reply(writer, "REGISTER {subject} {filler(n)}", "OK {n} {n} added")
   }
 
-  for (request, reply) in [
+  server.expect_prompt_replies(writer, time_limit, [
     ("MODE {subject} full", "OK full"),
     ("REGISTER {subject} {schema(1_000)}", "OK 1000 1000 added"),
     ("REGISTER {subject} {schema(1_000)}", "OK 1000 1000 unchanged"),
@@ -50,9 +41,7 @@ pub fn run(filler: fn(Int) -> Text) {
     ("DELETE {subject} 500", "OK 500 500 deleted"),
     ("RESTORE {subject} 500", "OK 500 500 restored"),
     ("DELETE {subject} 999", "OK 999 999 deleted"),
-  ] {
-    expect_prompt_reply(writer, request, reply)
-  }
+  ])
 
   server.expect_reply(writer, "MODE varied none", "OK none")
   for n in 1..=1_000 {
@@ -60,21 +49,23 @@ pub fn run(filler: fn(Int) -> Text) {
     server.expect_reply(writer, "REGISTER varied {fields}", "OK {1_000 + n} {n} added")
   }
 
-  expect_prompt_reply(writer, "MODE varied full", "OK full")
-  expect_prompt_reply(writer, "DELETE varied 1000", "OK 2000 1000 deleted")
+  server.expect_prompt_replies(writer, time_limit, [
+    ("MODE varied full", "OK full"),
+    ("DELETE varied 1000", "OK 2000 1000 deleted"),
+  ])
 
   _ = exec.stop(first, :kill, 10s)
   second = server.start()
-  reader = server.connect()
-  expect_prompt_reply(reader, "MODE {subject}", "OK full")
-  expect_prompt_reply(reader, "ID 500", "OK 500 500 live {subject} {filler(500)}")
-  expect_prompt_reply(reader, "GET {subject} latest", "OK 1000 1000 live {subject} {schema(1_000)}")
-  expect_prompt_reply(reader, "ID 999", "OK 999 999 deleted {subject} {filler(999)}")
-  expect_prompt_reply(reader, "GET varied 1000", "ERR deleted")
-  expect_prompt_reply(reader, "REGISTER another id:int", "OK 2001 1 added")
-
   up_to_998 = List.filled_by(998, at => "{at + 1}").join(" ")
-  expect_prompt_reply(reader, "DELETE {subject} all", "OK deleted {up_to_998} 1000")
-  expect_prompt_reply(reader, "DELETE varied all", "OK deleted {up_to_998} 999")
+  server.expect_prompt_replies(server.connect(), time_limit, [
+    ("MODE {subject}", "OK full"),
+    ("ID 500", "OK 500 500 live {subject} {filler(500)}"),
+    ("GET {subject} latest", "OK 1000 1000 live {subject} {schema(1_000)}"),
+    ("ID 999", "OK 999 999 deleted {subject} {filler(999)}"),
+    ("GET varied 1000", "ERR deleted"),
+    ("REGISTER another id:int", "OK 2001 1 added"),
+    ("DELETE {subject} all", "OK deleted {up_to_998} 1000"),
+    ("DELETE varied all", "OK deleted {up_to_998} 999"),
+  ])
   _ = exec.stop(second, :term, 10s)
 }

@@ -7,6 +7,7 @@ import exec
 import net
 import ./support/server
 
+const time_limit = 2s
 const chain_count = 101
 
 fn long_name(prefix: Str, number: Int) -> Text { "{prefix}{number}".pad_start(128, '_') }
@@ -31,16 +32,6 @@ fn broad_schema(version: Int) -> Text {
     .join(" ")
 }
 
-fn expect_prompt_replies(socket: net.Conn, turns: [(Text, Text)]) {
-  for (request, reply) in turns {
-    began = Clock.monotonic()
-    server.expect_reply(socket, request, reply)
-    elapsed = Clock.monotonic() - began
-    Log.line("{request.first_bytes(14)} took {elapsed}")
-    if elapsed > 2s { panic("other clients were held up for too long") }
-  }
-}
-
 // A chain's IDs are 9 * chain + 1 to 9 * chain + 9, from the inside out.
 fn register_chains(socket: net.Conn) {
   for chain in 0..chain_count {
@@ -56,13 +47,13 @@ fn register_chains(socket: net.Conn) {
 }
 
 // `before` is the number of IDs that have been given out.
-fn fill(socket: net.Conn, subject: Str, before: Int, schema: fn(Int) -> Text) {
+fn time_a_full_subject(socket: net.Conn, subject: Str, before: Int, schema: fn(Int) -> Text) {
   server.expect_reply(socket, "MODE {subject} none", "OK none")
   for n in 1..1_000 {
     server.expect_reply(socket, "REGISTER {subject} {schema(n)}", "OK {before + n} {n} added")
   }
 
-  expect_prompt_replies(socket, [
+  server.expect_prompt_replies(socket, time_limit, [
     ("MODE {subject} full", "OK full"),
     ("REGISTER {subject} {schema(1_000)} more:int?", "ERR too_many_fields"),
     ("REGISTER {subject} {schema(1_000)}", "OK {before + 1_000} 1000 added"),
@@ -86,7 +77,7 @@ fn retire_parts_and_users(socket: net.Conn, before: Int) {
   }
 
   all_deleted = "OK deleted {List.filled_by(1_000, at => "{at + 1}").join(" ")}"
-  expect_prompt_replies(socket, [
+  server.expect_prompt_replies(socket, time_limit, [
     ("DELETE {parts} all", "ERR in_use {users} 1"),
     ("DELETE {users} all", all_deleted),
     ("DELETE {parts} all", all_deleted),
@@ -98,15 +89,15 @@ fn main() {
   first = server.start()
   writer = server.connect()
   register_chains(writer)
-  fill(writer, "deep", 909, deep_schema)
-  fill(writer, "broad", 1_909, broad_schema)
+  time_a_full_subject(writer, "deep", 909, deep_schema)
+  time_a_full_subject(writer, "broad", 1_909, broad_schema)
 
   _ = exec.stop(first, :kill, 10s)
   second = server.start()
 
   // The first deep version names every chain but the first.
   parts = List.filled_by(900, at => "{10 + at}={link(1 + at / 9, 1 + at % 9)}@1").join(" ")
-  expect_prompt_replies(server.connect(), [
+  server.expect_prompt_replies(server.connect(), time_limit, [
     ("REFS 910", "OK {parts}"),
     ("MODE deep backward", "OK backward"),
     ("DELETE {link(0, 9)} 1", "ERR in_use deep 2"),

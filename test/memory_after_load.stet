@@ -7,12 +7,12 @@ import ./support/server
 fn main() {
   for limit in 16..=load.smallest_limit by 8 {
     server.init()
-    child = server.try_start_under(limit) else {
+    child = server.try_start("{limit}M") else {
       if limit >= load.smallest_limit { panic("README.md allows {limit}M") }
       continue
     }
 
-    last = load.fill(large)
+    last = load.add_subjects(large)
     load.busy_spell(60, 10s, last, id => "ID {id}")
     load.expect_to_fetch(large, 1, last)
     load.worst_spell(last)

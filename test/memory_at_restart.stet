@@ -8,12 +8,12 @@ import ./support/server
 // The first schema is a large one, since that takes the most room to fetch.
 pub fn fill_and_restart(limit: Int, fields: Str) {
   server.init()
-  var child = server.start_under(limit)
-  _ = load.fill(load.large, last: 1)
-  last = load.fill(fields, first: 2)
+  var child = server.start("{limit}M")
+  _ = load.add_subjects(load.large, last: 1)
+  last = load.add_subjects(fields, first: 2)
   for is_crash in [true, false] {
     _ = exec.stop(child, if is_crash { :kill } else { :term }, 10s)
-    child = server.start_under(limit)
+    child = server.start("{limit}M")
     load.expect_to_fetch(load.large, 1, 1)
     load.expect_to_fetch(fields, 2, last)
   }
@@ -25,8 +25,8 @@ pub fn fill_and_restart(limit: Int, fields: Str) {
 // so it finds memory plentiful where a busy server didn't.
 fn restart_after_growing_while_busy() {
   server.init()
-  first = server.start_under(smallest_limit)
-  early = load.fill(load.large, last: 40)
+  first = server.start("{smallest_limit}M")
+  early = load.add_subjects(load.large, last: 40)
 
   // Each of these holds a long line. Between them, the others make just over 2^17 subjects.
   holders = List.filled_by(50, _ => server.connect())
@@ -40,9 +40,9 @@ fn restart_after_growing_while_busy() {
 
   _ = take holders
   _ = tasks.sleep(1s)
-  last = load.fill(load.large, first: early + 1)
+  last = load.add_subjects(load.large, first: early + 1)
   _ = exec.stop(first, :kill, 10s)
-  second = server.start_under(smallest_limit)
+  second = server.start("{smallest_limit}M")
   load.expect_to_fetch(load.large, 1, last)
   _ = exec.stop(second, :term, 10s)
 }

@@ -6,18 +6,18 @@ import ./support/server
 
 fn try_each_limit() {
   server.init()
-  first = server.start_under(128)
-  if load.fill(large, last: 400) != 400 { panic("they should fit") }
+  first = server.start("128M")
+  if load.add_subjects(large, last: 400) != 400 { panic("they should fit") }
   _ = exec.stop(first, :term, 10s)
 
   for limit in 16..=120 by 8 {
-    child = server.try_start_under(limit) else continue
+    child = server.try_start("{limit}M") else continue
     if limit <= 64 { panic("it can't serve that much under {limit}M") }
     load.expect_to_fetch(large, 1, 400)
     _ = exec.stop(child, :term, 10s)
   }
 
-  last = server.start_under(128)
+  last = server.start("128M")
   load.expect_to_fetch(large, 1, 400)
   server.expect_reply(server.connect(), "REGISTER next id:int", "OK 401 1 added")
   _ = exec.stop(last, :term, 10s)
@@ -28,12 +28,12 @@ fn try_each_limit() {
 fn try_the_tightest_limit() {
   longest = load.schema(1_000, 128, "[string]?")
   server.init()
-  first = server.start_under(smallest_limit + 10)
-  last = load.fill(longest)
+  first = server.start("{smallest_limit + 10}M")
+  last = load.add_subjects(longest)
   _ = exec.stop(first, :kill, 10s)
 
   for kib in (smallest_limit << 10)..=((smallest_limit + 10) << 10) by 128 {
-    child = server.try_start_with("{kib}K") else continue
+    child = server.try_start("{kib}K") else continue
     load.worst_spell(last)
     load.expect_to_fetch(longest, 1, last)
     _ = exec.stop(child, :term, 10s)

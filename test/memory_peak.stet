@@ -8,7 +8,7 @@ fn new_fields(version: Int) -> Text {
 }
 
 // Registers versions of `big` until memory is full or there are `most`, and returns how many fit.
-fn fill(socket: net.Conn, most: Int, schema: fn(Int) -> Text) -> Int {
+fn add_versions(socket: net.Conn, most: Int, schema: fn(Int) -> Text) -> Int {
   server.expect_reply(socket, "MODE big none", "OK none")
   for n in 1..=most {
     reply = server.ask(socket, "REGISTER big {schema(n)}")
@@ -32,21 +32,19 @@ fn tighten_and_loosen(socket: net.Conn) {
 
 fn try_with_memory_full() {
   server.init()
-  child = server.start_under(64)
+  child = server.start("64M")
   socket = server.connect()
-  if fill(socket, 1_000, new_fields) == 1_000 { panic("memory should be full") }
+  if add_versions(socket, 1_000, new_fields) == 1_000 { panic("memory should be full") }
   tighten_and_loosen(socket)
   server.stop_within_limit(child, 64)
 }
 
 fn try_with_room() {
   server.init()
-  child = server.start_under(256)
+  child = server.start("256M")
   socket = server.connect()
-  if fill(socket, 1_000, new_fields) < 1_000 { panic("they should all fit") }
-  began = Clock.monotonic()
-  server.expect_reply(socket, "MODE big full", "OK full")
-  if Clock.monotonic() - began > 2s { panic("that's too slow") }
+  if add_versions(socket, 1_000, new_fields) < 1_000 { panic("they should all fit") }
+  server.expect_prompt_replies(socket, 2s, [("MODE big full", "OK full")])
   server.stop_within_limit(child, 256)
 }
 
@@ -61,8 +59,8 @@ fn shared_references(version: Int) -> Text { "f{version}:int? inner:wide@1" }
 // Some large schemas may take up part of the memory first.
 fn try_as_it_grows(schema: fn(Int) -> Text, large_count: Int) {
   server.init()
-  child = server.start_under(64)
-  _ = load.fill(load.large, last: large_count)
+  child = server.start("64M")
+  _ = load.add_subjects(load.large, last: large_count)
   socket = server.connect()
   for request in [
     "REGISTER part x:int",
@@ -91,9 +89,9 @@ fn try_as_it_grows(schema: fn(Int) -> Text, large_count: Int) {
 // With memory full, a mode is only refused if it has to be checked, and that takes much room.
 fn try_what_needs_little_room() {
   server.init()
-  child = server.start_under(64)
+  child = server.start("64M")
   socket = server.connect()
-  _ = fill(socket, 300, new_fields)
+  _ = add_versions(socket, 300, new_fields)
   server.expect_reply(socket, "MODE big full", "OK full")
   server.expect_reply(socket, "MODE alike none", "OK none")
   for n in 1..=200 {
@@ -101,16 +99,14 @@ fn try_what_needs_little_room() {
     server.expect_reply(socket, request, "OK {300 + n} {n} added")
   }
 
-  last = load.fill(load.large, first: 501)
-  for (request, reply) in [
+  last = load.add_subjects(load.large, first: 501)
+  server.expect_replies(socket, [
     ("MODE alike full", "OK full"),
     ("MODE big backward", "OK backward"),
     ("MODE big forward", "ERR not_saved"),
     ("MODE big", "OK backward"),
     ("MODE big none", "OK none"),
-  ] {
-    server.expect_reply(socket, request, reply)
-  }
+  ])
 
   load.expect_to_fetch(load.large, 501, last)
   server.stop_within_limit(child, 64)

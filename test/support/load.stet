@@ -13,7 +13,7 @@ pub const large = schema(1_000, 128)
 
 // Registers the schema from the ID `first` on, until memory is full or it has reached `last`.
 // Returns the highest ID.
-pub fn fill(fields: Str, first: Int = 1, last: Int = 1_000_000) -> Int {
+pub fn add_subjects(fields: Str, first: Int = 1, last: Int = 1_000_000) -> Int {
   socket = server.connect()
   for id in first..=last {
     reply = server.ask(socket, "REGISTER s{id} {fields}")
