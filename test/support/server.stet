@@ -84,7 +84,7 @@ pub fn stop_within_limit(child: exec.Child, limit: Int) {
 pub fn connect() -> net.Conn { net.connect("127.0.0.1", port()) }
 
 pub fn ask(socket: net.Conn, request: Str) -> Text {
-  var connection = listener.wrap_outgoing(socket.id(), 60s)
+  var connection = listener.wrap_outgoing(socket.id(), 30s)
   connection.send("{request}\n")
   connection.read_line(1 << 20).utf8_lossy()
 }
