@@ -1,8 +1,22 @@
 // **Rule 14.** A start either has the memory to serve its registry, or is refused and loses
 // nothing.
 import exec
+import io
 import ./support/load { large, smallest_limit }
 import ./support/server
+
+// Too small a limit is reported before a missing registry is, and doesn't stop `--init`.
+fn try_around_the_smallest_limit() {
+  io.remove_tree(server.folder)
+  for (memory, code) in [("15M", 2), ("63M", 1), ("64M", 5)] {
+    server.expect_exit_code(code, server.serving(), memory)
+    if io.exists(server.folder) { panic("the start under {memory} made the folder") }
+  }
+
+  server.expect_exit_code(0, ["--init", "--data", "{server.folder}"], "32M")
+  server.expect_exit_code(1, server.serving(), "63M")
+  _ = exec.stop(server.start("64M"), :term, 10s)
+}
 
 fn try_each_limit() {
   server.init()
@@ -44,6 +58,7 @@ fn try_the_tightest_limit() {
 }
 
 fn main() {
+  try_around_the_smallest_limit()
   try_the_tightest_limit()
   try_each_limit()
 }

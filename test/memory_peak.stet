@@ -34,9 +34,19 @@ fn try_with_memory_full() {
   server.init()
   child = server.start("64M")
   socket = server.connect()
-  if add_versions(socket, 1_000, new_fields) == 1_000 { panic("memory should be full") }
-  tighten_and_loosen(socket)
+  count = add_versions(socket, 1_000, new_fields)
+  if count == 1_000 { panic("memory should be full") }
+  server.expect_replies(socket, [
+    ("MODE big full", "ERR not_saved"),
+    ("MODE big", "OK none"),
+    ("MODE big none", "OK none"),
+  ])
   server.stop_within_limit(child, 64)
+
+  refusal = `warn: mode change refused subject="big" version=`
+    + "{count}"
+    + ` to="full" reply="ERR not_saved"`
+  if not server.log().lines().has(refusal) { panic("the log lacks {refusal}") }
 }
 
 fn try_with_room() {
