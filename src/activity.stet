@@ -1,8 +1,8 @@
 // The log of what clients asked to change, and what came of it.
 import logging
+import ./answers { Answer }
 import ./protocol { BadLine }
 import ./schemas { Name, Number }
-import ./state { Answer }
 import ./subjects { Request }
 
 // `retired` has the versions that a retirement deleted. They're logged even if it's unconfirmed,

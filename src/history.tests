@@ -78,3 +78,23 @@ test "it does so at every depth" (live: [Bool; 4], mode: Mode) {
     mode,
   )
 }
+
+fn fits_in(room: Size, schema_words: [Str]) -> Bool {
+  versions =
+    schema_words.map(words => Version { id: 1, schema: schemas.parse(words.words().list()) })
+  _ = conflict_under(catalog_of([schemas.parse(["x:int"])]), versions, :full, room) catch _ {
+    return false
+  }
+
+  true
+}
+
+test "a check needs 64 bytes for each name, or 128 and 16 for each use if it holds a reference" {
+  flat: List<Str> = ["a:int b:int?", "a:int c:int?"]
+  expect fits_in(3 * 64, flat) and not fits_in(3 * 64 - 1, flat)
+
+  // The name `x` is met inside `a`, while the table of references is still kept.
+  nested: List<Str> = ["a:part@1 b:part@1?", "a:part@1"]
+  needed = 2 * 128 + 3 * 16 + 64
+  expect fits_in(needed, nested) and not fits_in(needed - 1, nested)
+}

@@ -48,23 +48,14 @@ fn run_server(address: net.Address, folder: Path) {
   claim data_folder.create_registry never called
 
   memory.check_limit()
-  var replayed = State.new(), has_trimmed = false
+  var replayed = State.new(), watch = memory.ReplayWatch.new()
   var journal = data_folder.open_journal(folder, record => {
     // Every record is replayed, and the journal is told if one is refused.
     claim last State.replay(_, given) returned is_next and given == record and result == is_next
     claim State.replay.calls.size <= 1
 
     was_next = replayed.replay(record)
-
-    // **Rule 15.** A replay may double a table that a busy server grew by less. Once is enough, as
-    // the runtime doubles nothing while over half of the memory is in use.
-    if not has_trimmed and not memory.has_room_to_serve() {
-      replayed.trim()
-      has_trimmed = true
-    }
-
-    // To go on could pass the limit, and a container would then kill the server without a word.
-    if not memory.has_room_to_serve() { memory.give_up_starting() }
+    watch.make_room_or_quit(() => replayed.trim())
     was_next
   })
 

@@ -11,15 +11,23 @@ pub data Clash { older: Size, newer: Size, path: FieldPath }
 // The check's tables would take more memory than it was given.
 pub data NoRoom {}
 
-// The most bytes that an item takes in those tables, even as they grow.
+// The bytes that are charged for an item of those tables. A table takes the least for each item
+// when it's full, and the most when it has just doubled. The ranges here were measured.
 type Cost = Int where it >= 1
+
+// A name in `last_seen` takes 40 to 80 bytes. It only nears the top while memory is plentiful,
+// since the runtime doubles nothing once over half is in use.
 const last_seen_cost: Cost = 64
+
+// A name in `by_name`, with a list of one position, takes 88 to 144 bytes. That's 128 for the name,
+// and 16 for the position, which has 8 bytes in a list that may be half empty.
 const holder_list_cost: Cost = 128
 const holder_cost: Cost = 16
 
-fn room_left(room: Size, count: Size, cost: Cost) -> Size {
+// Takes the cost of some new items out of the room that's left.
+fn charge(edit room: Size, count: Size, cost: Cost) {
   if count > room / cost { fail NoRoom {} }
-  room - count * cost
+  room -= count * cost
 }
 
 // The records that the schemas hold in one field are a series too, which is checked in the same
@@ -31,6 +39,8 @@ pub fn find_clash(catalog: Catalog, series: [read Schema], mode: Mode, room: Siz
 
   if mode is :unchecked or series.size < 2 { return none }
   if clash_at_top(series, mode, room) is some(clash) { return clash }
+
+  // `clash_at_top` has freed its table, but `by_name` is kept while the records are checked.
   var left = room
   by_name = record_holders(series, edit left)
   for name, holders in by_name {
@@ -80,12 +90,12 @@ fn record_holders(series: [read Schema], edit room: Size) -> Map<read Name, List
   for at, schema in series {
     invariant every name: Name { are_holders(series[..at], name, listed(by_name, name)) }
 
+    known = by_name.size
     note_records(edit by_name, schema, at)
-    room = room_left(room, schema.count((_, field) => field.holds is :record(_)), holder_cost)
-    _ = room_left(room, by_name.size, holder_list_cost)
+    charge(edit room, by_name.size - known, holder_list_cost)
+    charge(edit room, schema.count((_, field) => field.holds is :record(_)), holder_cost)
   }
 
-  room = room_left(room, by_name.size, holder_list_cost)
   by_name
 }
 
@@ -122,7 +132,7 @@ fn clash_at_top(series: [read Schema], mode: Mode, room: Size) -> Clash? {
   claim if succeeds and result is none { top_keeps_below(series, mode, series.size) }
   claim if succeeds and result is some(clash) { is_real_at_top(series, mode, clash) }
 
-  var last_seen = Map<Str, Size>()
+  var last_seen = Map<Str, Size>(), left = room
   for at, schema in series {
     // The schemas so far keep the mode among themselves.
     invariant top_keeps_below(series, mode, at)
@@ -139,8 +149,9 @@ fn clash_at_top(series: [read Schema], mode: Mode, room: Size) -> Clash? {
       older_ones_follow(series, mode, at, last_seen, older)
     }
 
+    known = last_seen.size
     note_fields(edit last_seen, schema, at)
-    _ = room_left(room, last_seen.size, last_seen_cost)
+    charge(edit left, last_seen.size - known, last_seen_cost)
   }
 
   none

@@ -1,9 +1,9 @@
 // The wire protocol, which README.md describes. A request is one line, and so is its reply.
+import ./answers { Answer }
 import ./compatibility { Mode }
 import ./history { Conflict, Id }
 import ./registry { Found, Query }
 import ./schemas { Name, Number }
-import ./state { Answer }
 import ./subjects { Refusal, Request }
 
 pub const max_line_size = 256 << 10  // This has room for the largest schema.
@@ -66,7 +66,9 @@ pub fn format_answer(answer: Answer) -> Text {
     :accepted(:retired(numbers)) => "OK deleted" + numbers.map(number => " {number}").join("")
     :found(Found { subject, number, version }) => {
       status = if version.is_live { "live" } else { "deleted" }
-      schemas.format(version.schema, prefix: "OK {version.id} {number} {status} {subject} ")
+      var reply = "OK {version.id} {number} {status} {subject} "
+      schemas.write_fields(edit reply, version.schema)
+      reply
     }
     :parts(parts) =>
       "OK" + parts.map(each => " {each.id}={schemas.format_reference(each.reference)}").join("")

@@ -72,19 +72,17 @@ table plain_type(word: Str) -> Type? {
 
 pub fn parse_number(word: Str) -> Number? { Number.of(try word.parse_digits(10)) }
 
-// The reverse of `parse`, after a prefix. **Rule 14.** The text is allocated once, and isn't joined
-// from pieces, since a fetch has little memory to work in when the registry is full.
-pub fn format(schema: Schema, prefix: Str = "") -> Text {
-  var text: Text = prefix
-
+// The reverse of `parse`, which adds the fields to the end of `text`.
+//
+// **Rule 14.** A fetch has little memory to work in when the registry is full. So this writes
+// straight into the reply, and makes room there just once.
+pub fn write_fields(edit text: Text, schema: Schema) {
   // A field with a reference may be twice as long, but it counts as at least two toward the limit.
   text.reserve(min(2 * schema.size, max_fields) * (max_name_size + " :[string]?".size))
   for at in 0..schema.size {
     if at > 0 { text.push(' ') }
     text.add(format_field(schema.key_at(at), schema.value_at(at)))
   }
-
-  text
 }
 
 fn format_field(name: Name, field: Field) -> Text {

@@ -68,5 +68,7 @@ test "a schema reads back as it was written" (fields: Sample) {
   var schema = Schema()
   for (number, field) in fields { schema["f{number}"] = field }
 
-  expect parsed(format(schema)) == schema
+  var written = ""
+  write_fields(edit written, schema)
+  expect parsed(written) == schema
 }

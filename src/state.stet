@@ -2,18 +2,17 @@
 // State's methods, so a request is judged, journaled and applied in one step, and the journal has
 // the changes in the order in which they were made.
 import bytes
-import server/config
 import server/wal
 import ./activity
-import ./compatibility { Mode }
+import ./answers { Answer }
 import ./history { Id }
 import ./journal
 import ./memory
 import ./one_pass { NoRoom }
-import ./references { Part }
+import ./references
 import ./registry { Entry, Found, Query, Registry }
 import ./schemas { Name }
-import ./subjects { Receipt, Refusal, Request }
+import ./subjects { Refusal, Request }
 
 pub shared port Shared = State { submit, find, parts_of, mode, version_concerned }
 
@@ -35,15 +34,6 @@ pub fn State.new() -> State {
   State { registry: Registry.new() }
 }
 
-pub type Answer =
-  | accepted(Receipt)
-  | found(Found)
-  | parts(List<Part>)
-  | mode(Mode)
-  | refused(Refusal)
-  | not_saved    // There's no memory for the change, or the journal refused it. Nothing was done.
-  | unconfirmed  // The journal couldn't be synced. A change may or may not survive.
-
 // Applies a record of the journal at startup. Returns false if it can't be the next one.
 pub fn State.replay(edit self, record: [u8]) -> Bool {
   claim every entry: Entry {
@@ -58,7 +48,8 @@ pub fn State.replay(edit self, record: [u8]) -> Bool {
   proof maps_go_by_entries()
   var entry = bytes.try_decode<Entry>(record) else return false
 
-  // **Rule 15.** `submit` stores a copy of the schema that was parsed, which has no spare room.
+  // **Rule 15.** Decoding leaves a schema with spare room, up to as much again as its fields take.
+  // The server that wrote the record kept none, so its registry might not fit unless that's freed.
   if edit entry.change is :add(_, _, schema) { schema.shrink_to_fit() }
   if not @registry.fits(entry) { return false }
   @apply(entry)
@@ -111,7 +102,7 @@ pub fn State.submit(edit self, subject: Name, request: Request) -> Answer {
     :accepted(_) => true
     :refused(refusal) => (old @registry).is_true_refusal(subject, request, refusal)
     :not_saved => wal.write failed _
-      or (config.has_memory_for_growth returned false
+      or (memory.has_room_to_grow returned false
         and (old @registry).lacks_place_for(subject, request))
       or (Registry.decide failed NoRoom(_) and was.is_tightened_by(request))
     :found(_) | :parts(_) | :mode(_) | :unconfirmed => false
@@ -163,7 +154,7 @@ pub fn State.submit(edit self, subject: Name, request: Request) -> Answer {
 
   change = decision.change else return :accepted(decision.receipt)
   entry = Entry { subject, change }
-  if @registry.would_grow(entry) and not config.has_memory_for_growth() {
+  if @registry.would_grow(entry) and not memory.has_room_to_grow() {
     Log.line("there's no memory for another version or subject")
     return :not_saved
   }

@@ -4,9 +4,10 @@ import tasks
 import server/listener
 import server/wal
 import ./activity
+import ./answers { Answer }
 import ./protocol { Command, max_line_size }
 import ./schemas { Number }
-import ./state { Answer, Shared }
+import ./state { Shared }
 
 pub const options: listener.Options = listener.Options {
   idle_timeout: 5m,
