@@ -12,9 +12,9 @@ import ./one_pass { NoRoom }
 import ./references
 import ./registry { Entry, Found, Query, Registry }
 import ./schemas { Name }
-import ./subjects { Refusal, Request }
+import ./subjects { Refusal, Request, Scope }
 
-pub shared port Shared = State { submit, find, parts_of, mode, version_concerned }
+pub shared port Shared = State { submit, find, parts_of, mode, scope_of }
 
 pub type State {
   registry: Registry,
@@ -206,8 +206,14 @@ pub fn State.mode(self, subject: Name) -> Answer {
   :mode(@registry.subject(subject).mode)
 }
 
-pub fn State.version_concerned(self, subject: Name, request: Request) -> Int? {
-  @registry.subject(subject).version_concerned(request)
+// The versions that a request was about, given what `submit` has just answered. Ask before any
+// wait, since another client may then change the subject.
+pub fn State.scope_of(self, subject: Name, request: Request, answer: Answer) -> Scope {
+  match answer {
+    :accepted(:version(_, number, _)) => :one(number)
+    :accepted(:retired(numbers)) => :all(numbers)
+    else => @registry.subject(subject).scope_of(request)
+  }
 }
 
 // **Rule 5.** Given the records that any state has journaled or replayed, a new server accepts them

@@ -58,14 +58,18 @@ pub fn Subject.latest(self) -> Number {
   at + 1
 }
 
-// The version that a request is about, for the log. For a new schema it's the number that it would
-// get, and for a mode it's the highest number so far, or 0. A retirement is about them all.
-pub fn Subject.version_concerned(self, request: Request) -> Int? {
+// The versions that a request is about, for the log: one, by its number, or the whole subject, with
+// those that the request deletes.
+pub type Scope = one(Int) | all(deleted: List<Number>)
+
+// This is for a request that has no receipt to name its versions. For a new schema it gives the
+// number that it would get, and for a mode the highest number so far, or 0.
+pub fn Subject.scope_of(self, request: Request) -> Scope {
   match request {
-    :register(schema) => @number_of(schema) else (@versions.size + 1)
-    :set_mode(_) => @versions.size
-    :delete(number) | :restore(number) => number
-    :retire => none
+    :register(schema) => :one(@number_of(schema) else (@versions.size + 1))
+    :set_mode(_) => :one(@versions.size)
+    :delete(number) | :restore(number) => :one(number)
+    :retire => :all([])
   }
 }
 

@@ -6,7 +6,6 @@ import server/wal
 import ./activity
 import ./answers { Answer }
 import ./protocol { Command, max_line_size }
-import ./schemas { Number }
 import ./state { Shared }
 
 pub const options: listener.Options = listener.Options {
@@ -117,14 +116,9 @@ fn run(command: Command) -> Answer {
   match command {
     :submit(subject, request) => {
       submitted = Shared.submit(subject, request)
-      version: Int? = match submitted {
-        :accepted(:version(_, number, _)) => number
-        else => Shared.version_concerned(subject, request)
-      }
-
-      retired: List<Number> = if submitted is :accepted(:retired(numbers)) { numbers } else { [] }
+      scope = Shared.scope_of(subject, request, submitted)
       answer = once_on_disk(submitted)
-      activity.log_request(subject, version, retired, request, answer)
+      activity.log_request(subject, scope, request, answer)
       answer
     }
     :find(query) => once_on_disk(Shared.find(query))
