@@ -80,25 +80,45 @@ pub fn Registry.decide(self, name: Name, request: Request, room: Size) -> Decisi
   claim if fails NoRoom(_) { @subject(name).is_tightened_by(request) }
 
   decision = @subject(name).decide(@subjects, request, @next_id(), room)
-  if decision.change is some(:delete(number))
-      and @first_live_user(Reference { subject: name, number }) is some(user) {
-    fail Refusal.in_use(user)
-  }
-
-  if decision.receipt is :retired(numbers) and @first_outside_user(name, numbers) is some(user) {
+  if decision.change is some(change) and @first_blocker(name, change) is some(user) {
     fail Refusal.in_use(user)
   }
 
   decision
 }
 
+// A live version blocks a change that would delete a version that it names. Returns the blocker
+// with the lowest ID.
+fn Registry.first_blocker(self, name: Name, change: Change) -> Reference? {
+  claim if result is some(user) {
+    @is_first_blocker(user, name, change)
+  } else {
+    is_unblocked(@subjects, name, change)
+  }
+
+  match change {
+    :delete(number) => @first_live_user(Reference { subject: name, number })
+
+    // The subject's own versions don't count, since they're all deleted together.
+    :retire => @subject(name)
+      .live_numbers()
+      .filter_map(number => @first_live_user(Reference { subject: name, number }, ignored: name))
+      .min_by(user => references.follow(@subjects, user).id)
+    :add(_, _, _) | :set_mode(_) | :restore(_) => none
+  }
+}
+
 // Of the live versions that name this one directly, returns the one with the lowest ID. Those of
 // the `ignored` subject are left out.
 fn Registry.first_live_user(self, named: Reference, ignored: Name? = none) -> Reference? {
-  claim if result is some(user) {
-    @is_first_user(user, named, ignored)
-  } else {
-    @is_unused(named, ignored)
+  claim if result is some(first) {
+    first.subject != ignored and references.is_live_user(@subjects, first, named)
+  }
+
+  claim every user: Reference {
+    if user.subject != ignored and references.is_live_user(@subjects, user, named) {
+      result is some(first) and @is_no_newer(first, user)
+    }
   }
 
   for id in @users.of(named) {
@@ -107,22 +127,6 @@ fn Registry.first_live_user(self, named: Reference, ignored: Name? = none) -> Re
   }
 
   none
-}
-
-// The same for any of these versions of a subject that's being retired. Its own don't count as
-// users, since they're all deleted together.
-fn Registry.first_outside_user(self, name: Name, numbers: [Number]) -> Reference? {
-  proved require subjects.lists_live(numbers, @subject(name).versions)
-
-  claim if result is some(user) {
-    @is_first_outside_user(user, name)
-  } else {
-    @is_unused_outside(name)
-  }
-
-  numbers
-    .filter_map(number => @first_live_user(Reference { subject: name, number }, ignored: name))
-    .min_by(user => references.follow(@subjects, user).id)
 }
 
 // Whether an entry can come next. One that adds a version has to have the next ID and number, and
@@ -199,59 +203,48 @@ spec fn keeps_modes(catalog: Catalog) -> Bool {
 }
 
 pub spec fn Registry.is_safe(self, name: Name, change: Change) -> Bool {
-  @subject(name).is_safe(@subjects, change)
-    and (if change is :delete(number) { @is_unused(Reference { subject: name, number }, none) })
-    and if change is :retire { @is_unused_outside(name) }
+  @subject(name).is_safe(@subjects, change) and is_unblocked(@subjects, name, change)
 }
 
 pub spec fn Registry.is_true_refusal(self, name: Name, request: Request, refusal: Refusal) -> Bool {
   opaque
   if refusal is :in_use(user) {
-    (request is :delete(number) and @is_first_user(user, Reference { subject: name, number }, none))
-      or (request is :retire and @is_first_outside_user(user, name))
+    (request is :delete(number) and @is_first_blocker(user, name, :delete(number)))
+      or (request is :retire and @is_first_blocker(user, name, :retire))
   } else {
     @subject(name).is_true_reason(@subjects, request, refusal)
   }
 }
 
-spec fn Registry.is_unused(self, named: Reference, ignored: Name?) -> Bool {
-  every user: Reference { not @is_counted_user(user, named, ignored) }
-}
-
-// Of the live versions that name the other directly, `user` has the lowest ID.
-spec fn Registry.is_first_user(self, user: Reference, named: Reference, ignored: Name?) -> Bool {
-  @is_counted_user(user, named, ignored) and every other: Reference {
-    if @is_counted_user(other, named, ignored) { @is_no_newer(user, other) }
+// This is what "in use" means: `user` is live, and names a version that this change to the subject
+// would delete. A retirement is only blocked by other subjects.
+spec fn blocks(catalog: Catalog, user: Reference, name: Name, change: Change) -> Bool {
+  match change {
+    :delete(number) => references.is_live_user(catalog, user, Reference { subject: name, number })
+    :retire => user.subject != name and any named: Reference {
+      named.subject == name
+        and references.is_live(catalog, named)
+        and references.is_live_user(catalog, user, named)
+    }
+    :add(_, _, _) | :set_mode(_) | :restore(_) => false
   }
 }
 
-spec fn Registry.is_counted_user(self, user: Reference, named: Reference, ignored: Name?) -> Bool {
-  user.subject != ignored and references.is_live_user(@subjects, user, named)
+spec fn is_unblocked(catalog: Catalog, name: Name, change: Change) -> Bool {
+  every user: Reference { not blocks(catalog, user, name, change) }
+}
+
+// Of the versions that block the change, `user` has the lowest ID.
+spec fn Registry.is_first_blocker(self, user: Reference, name: Name, change: Change) -> Bool {
+  blocks(@subjects, user, name, change) and every other: Reference {
+    if blocks(@subjects, other, name, change) { @is_no_newer(user, other) }
+  }
 }
 
 spec fn Registry.is_no_newer(self, user: Reference, other: Reference) -> Bool {
   references.find(@subjects, user) is some(first)
     and references.find(@subjects, other) is some(later)
     and first.id <= later.id
-}
-
-spec fn Registry.is_unused_outside(self, name: Name) -> Bool {
-  every user: Reference { not is_outside_user(@subjects, user, name) }
-}
-
-// Of the live versions of other subjects that name a live one of this, `user` has the lowest ID.
-spec fn Registry.is_first_outside_user(self, user: Reference, name: Name) -> Bool {
-  is_outside_user(@subjects, user, name) and every other: Reference {
-    if is_outside_user(@subjects, other, name) { @is_no_newer(user, other) }
-  }
-}
-
-spec fn is_outside_user(catalog: Catalog, user: Reference, name: Name) -> Bool {
-  user.subject != name and any named: Reference {
-    named.subject == name
-      and references.is_live(catalog, named)
-      and references.is_live_user(catalog, user, named)
-  }
 }
 
 spec fn lists_users(users: Users, catalog: Catalog, places: [Reference]) -> Bool {
@@ -369,16 +362,7 @@ proof fn step_keeps_modes(after: Catalog, before: Catalog, name: Name, change: C
 
 proof fn step_leaves_none_dangling(after: Catalog, before: Catalog, name: Name, change: Change) {
   require is_step(after, before, name, change) and references.none_dangle(before)
-  require subject_in(before, name).is_safe(before, change)
-  require if change is :delete(number) {
-    every user: Reference {
-      not references.is_live_user(before, user, Reference { subject: name, number })
-    }
-  }
-
-  require if change is :retire {
-    every user: Reference { not is_outside_user(before, user, name) }
-  }
+  require subject_in(before, name).is_safe(before, change) and is_unblocked(before, name, change)
 
   claim references.none_dangle(after)
 }

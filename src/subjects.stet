@@ -58,6 +58,19 @@ pub fn Subject.latest(self) -> Number {
   at + 1
 }
 
+pub fn Subject.live_numbers(self) -> List<Number> {
+  claim lists_live(result, @versions)
+
+  var live = List<Number>()
+  for at, version in @versions {
+    invariant lists_live(live, @versions[..at])
+
+    if version.is_live { live.push(at + 1) }
+  }
+
+  live
+}
+
 // The versions that a request is about, for the log: one, by its number, or the whole subject, with
 // those that the request deletes.
 pub type Scope = one(Int) | all(deleted: List<Number>)
@@ -163,13 +176,7 @@ fn Subject.decide_delete(self, number: Number) -> Decision {
 fn Subject.decide_retire(self) -> Decision {
   if @versions.is_empty() { fail Refusal.missing }
 
-  var live = List<Number>()
-  for at, version in @versions {
-    invariant lists_live(live, @versions[..at])
-
-    if version.is_live { live.push(at + 1) }
-  }
-
+  live = @live_numbers()
   if live.is_empty() { return Decision { receipt: :retired([]) } }
   Decision { receipt: :retired(live), change: :retire }
 }
