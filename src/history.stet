@@ -18,7 +18,7 @@ pub data Conflict { older: Number, newer: Number, path: FieldPath }
 pub fn conflict_under(catalog: Catalog, versions: [Version], mode: Mode, room: Size) -> Conflict? {
   claim if succeeds { (result is none) == keeps(catalog, versions, mode) }
   claim if succeeds and result is some(conflict) {
-    is_real_under(catalog, versions, mode, conflict)
+    is_conflict_under(catalog, versions, mode, conflict)
   }
 
   var live = List<Size>(), series = List<read Schema>()
@@ -45,7 +45,7 @@ pub fn conflict_with(
 ) -> Conflict? {
   claim if result is none { admits(catalog, versions, mode, number, schema) }
   claim if result is some(conflict) and not has_live(versions, number) {
-    is_real_with(catalog, versions, mode, number, schema, conflict)
+    is_conflict_with(catalog, versions, mode, number, schema, conflict)
   }
 
   for at, other in versions {
@@ -106,7 +106,7 @@ spec fn breaks(
 }
 
 // The conflict names two live versions, which do break the mode in that field.
-pub spec fn is_real_under(
+pub spec fn is_conflict_under(
   catalog: Catalog,
   versions: [Version],
   mode: Mode,
@@ -120,7 +120,7 @@ pub spec fn is_real_under(
 }
 
 // The same, where one of the two is `schema` with this number.
-pub spec fn is_real_with(
+pub spec fn is_conflict_with(
   catalog: Catalog,
   versions: [Version],
   mode: Mode,

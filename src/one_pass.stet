@@ -35,7 +35,7 @@ fn charge(edit room: Size, count: Size, cost: Cost) {
 // the number of bytes that it may use.
 pub fn find_clash(catalog: Catalog, series: [read Schema], mode: Mode, room: Size) -> Clash? {
   claim if succeeds and result is none { keeps(catalog, series, mode) }
-  claim if succeeds and result is some(clash) { is_real(catalog, series, mode, clash) }
+  claim if succeeds and result is some(clash) { is_clash(catalog, series, mode, clash) }
 
   if mode is :unchecked or series.size < 2 { return none }
   if clash_at_top(series, mode, room) is some(clash) { return clash }
@@ -63,7 +63,7 @@ fn clash_inside(
   proved require are_holders(series, name, holders)
 
   claim if succeeds and result is none { keeps_inside(catalog, series, mode, name) }
-  claim if succeeds and result is some(clash) { is_real(catalog, series, mode, clash) }
+  claim if succeeds and result is some(clash) { is_clash(catalog, series, mode, clash) }
 
   held = holders.map(at => record_in(catalog, series[at], name))
 
@@ -130,7 +130,7 @@ fn record_in(catalog: Catalog, schema: Schema, name: Name) -> read Schema {
 // also compared with the last schema that had it.
 fn clash_at_top(series: [read Schema], mode: Mode, room: Size) -> Clash? {
   claim if succeeds and result is none { top_keeps_below(series, mode, series.size) }
-  claim if succeeds and result is some(clash) { is_real_at_top(series, mode, clash) }
+  claim if succeeds and result is some(clash) { is_clash_at_top(series, mode, clash) }
 
   var last_seen = Map<Str, Size>(), left = room
   for at, schema in series {
@@ -166,7 +166,7 @@ fn clash_with_last_seen(
   proved require at < series.size and is_last_seen(series, at, last_seen)
 
   claim if result is none { keeps_last_seen(series, mode, at, last_seen) }
-  claim if result is some(clash) { is_real_at_top(series, mode, clash) }
+  claim if result is some(clash) { is_clash_at_top(series, mode, clash) }
 
   for name, field in series[at] {
     seen = last_seen.get(name) else continue
@@ -196,7 +196,8 @@ pub spec fn keeps(catalog: Catalog, series: [read Schema], mode: Mode) -> Bool {
   }
 }
 
-pub spec fn is_real(catalog: Catalog, series: [read Schema], mode: Mode, clash: Clash) -> Bool {
+// The two schemas that the clash names do break the mode in that field.
+pub spec fn is_clash(catalog: Catalog, series: [read Schema], mode: Mode, clash: Clash) -> Bool {
   Clash { older, newer, path } = clash
   older < newer < series.size and breaks_at(catalog, mode, series[older], series[newer], path)
 }
@@ -231,7 +232,7 @@ spec fn top_keeps_below(series: [read Schema], mode: Mode, end: Int) -> Bool {
   }
 }
 
-spec fn is_real_at_top(series: [read Schema], mode: Mode, clash: Clash) -> Bool {
+spec fn is_clash_at_top(series: [read Schema], mode: Mode, clash: Clash) -> Bool {
   Clash { older, newer, path } = clash
   older < newer < series.size
     and path is [field]

@@ -57,7 +57,7 @@ pub data Found { subject: Name, number: Number, version: Version }
 pub fn Registry.find(self, query: Query) -> Found {
   // A fetch returns the version that was asked for, and every ID that was given out can be fetched.
   claim if succeeds { @answers(query, result) }
-  claim if fails refusal { @is_true_reason(query, refusal) }
+  claim if fails refusal { @is_true_fetch_refusal(query, refusal) }
 
   place = match query {
     :by_id(id) => @places.get(id - 1) else fail Refusal.missing
@@ -76,7 +76,7 @@ pub fn Registry.decide(self, name: Name, request: Request, room: Size) -> Decisi
     @fits(Entry { subject: name, change }) and @is_safe(name, change)
   }
 
-  claim if fails Refusal(refusal) { @is_true_refusal(name, request, refusal) }
+  claim if fails Refusal(refusal) { @is_true_change_refusal(name, request, refusal) }
   claim if fails NoRoom(_) { @subject(name).is_tightened_by(request) }
 
   decision = @subject(name).decide(@subjects, request, @next_id(), room)
@@ -206,13 +206,19 @@ pub spec fn Registry.is_safe(self, name: Name, change: Change) -> Bool {
   @subject(name).is_safe(@subjects, change) and is_unblocked(@subjects, name, change)
 }
 
-pub spec fn Registry.is_true_refusal(self, name: Name, request: Request, refusal: Refusal) -> Bool {
+// The reason that's given for refusing this request is true. The subject judges all but `in_use`.
+pub spec fn Registry.is_true_change_refusal(
+  self,
+  name: Name,
+  request: Request,
+  refusal: Refusal,
+) -> Bool {
   opaque
   if refusal is :in_use(user) {
     (request is :delete(number) and @is_first_blocker(user, name, :delete(number)))
       or (request is :retire and @is_first_blocker(user, name, :retire))
   } else {
-    @subject(name).is_true_reason(@subjects, request, refusal)
+    @subject(name).is_true_change_refusal(@subjects, request, refusal)
   }
 }
 
@@ -281,8 +287,9 @@ pub spec fn Registry.answers(self, query: Query, found: Found) -> Bool {
     }
 }
 
-// There's no such version, or it's deleted.
-pub spec fn Registry.is_true_reason(self, query: Query, refusal: Refusal) -> Bool {
+// The reason that's given for refusing this fetch is true: there's no such version, or it's
+// deleted.
+pub spec fn Registry.is_true_fetch_refusal(self, query: Query, refusal: Refusal) -> Bool {
   match query {
     :by_id(id) => refusal is :missing and id > @places.size
     :by_number(name, number) => match @subject(name).versions.get(number - 1) {

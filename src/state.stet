@@ -100,7 +100,7 @@ pub fn State.submit(edit self, subject: Name, request: Request) -> Answer {
   // take it, or it needs memory that isn't there.
   claim match result {
     :accepted(_) => true
-    :refused(refusal) => (old @registry).is_true_refusal(subject, request, refusal)
+    :refused(refusal) => (old @registry).is_true_change_refusal(subject, request, refusal)
     :not_saved => wal.write failed _
       or (memory.has_room_to_grow returned false
         and (old @registry).lacks_place_for(subject, request))
@@ -179,7 +179,7 @@ fn State.apply(edit self, take entry: Entry) {
 pub fn State.find(self, query: Query) -> Answer {
   claim match result {
     :found(found) => @registry.answers(query, found)
-    :refused(refusal) => @registry.is_true_reason(query, refusal)
+    :refused(refusal) => @registry.is_true_fetch_refusal(query, refusal)
     else => false
   }
 
@@ -192,7 +192,7 @@ pub fn State.parts_of(self, id: Id) -> Answer {
       @registry.answers(:by_id(id), found)
         and references.are_parts_of(@registry.subjects, found.version.schema, parts)
     }
-    :refused(refusal) => @registry.is_true_reason(:by_id(id), refusal)
+    :refused(refusal) => @registry.is_true_fetch_refusal(:by_id(id), refusal)
     else => false
   }
 

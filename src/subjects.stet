@@ -121,7 +121,7 @@ pub fn Subject.decide(
   }
 
   // **Rule 2.** Each refusal is for a true reason.
-  claim if fails Refusal(refusal) { @is_true_reason(catalog, request, refusal) }
+  claim if fails Refusal(refusal) { @is_true_change_refusal(catalog, request, refusal) }
   claim if fails NoRoom(_) { @is_tightened_by(request) }
 
   // **Rule 3.** A schema that's already here gets its own ID and number. If it's live, it always
@@ -282,7 +282,8 @@ pub spec fn Subject.is_safe(self, catalog: Catalog, change: Change) -> Bool {
   }
 }
 
-pub spec fn Subject.is_true_reason(
+// The reason that's given for refusing this request is true.
+pub spec fn Subject.is_true_change_refusal(
   self,
   catalog: Catalog,
   request: Request,
@@ -290,8 +291,8 @@ pub spec fn Subject.is_true_reason(
 ) -> Bool {
   opaque
   match refusal {
-    :incompatible(conflict) =>
-      @is_real(catalog, request, conflict) and @is_otherwise_allowed(catalog, request)
+    :incompatible(conflict) => @is_conflict_if_granted(catalog, request, conflict)
+      and @is_otherwise_allowed(catalog, request)
     :missing => (request is :delete(number) | :restore(number) and number > @versions.size)
       or (request is :retire and @versions.is_empty())
     :too_many_versions =>
@@ -359,26 +360,32 @@ pub spec fn Subject.is_as_asked(self, request: Request) -> Bool {
 }
 
 // The two versions that the conflict names would break the mode, if the request were granted.
-spec fn Subject.is_real(self, catalog: Catalog, request: Request, conflict: Conflict) -> Bool {
+spec fn Subject.is_conflict_if_granted(
+  self,
+  catalog: Catalog,
+  request: Request,
+  conflict: Conflict,
+) -> Bool {
   match request {
     :register(schema) => match @number_of(schema) {
-      some(number) => @is_real_if_restored(catalog, number, conflict)
-      none => history.is_real_with(catalog, @versions, @mode, @versions.size + 1, schema, conflict)
+      some(number) => @is_conflict_if_restored(catalog, number, conflict)
+      none =>
+        history.is_conflict_with(catalog, @versions, @mode, @versions.size + 1, schema, conflict)
     }
-    :set_mode(mode) => history.is_real_under(catalog, @versions, mode, conflict)
+    :set_mode(mode) => history.is_conflict_under(catalog, @versions, mode, conflict)
     :delete(_) | :retire => false
-    :restore(number) => @is_real_if_restored(catalog, number, conflict)
+    :restore(number) => @is_conflict_if_restored(catalog, number, conflict)
   }
 }
 
-spec fn Subject.is_real_if_restored(
+spec fn Subject.is_conflict_if_restored(
   self,
   catalog: Catalog,
   number: Number,
   conflict: Conflict,
 ) -> Bool {
   number <= @versions.size
-    and history.is_real_with(
+    and history.is_conflict_with(
       catalog,
       @versions,
       @mode,
