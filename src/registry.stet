@@ -36,7 +36,11 @@ pub type Registry {
   // `users` lists just the versions that name each one.
   claim lists_users(@users, @subjects, @places)
   // No change takes a version away, or alters its ID or its schema.
-  claim every method { @preserves(old self) }
+  claim every method { references.extends(@subjects, old @subjects) }
+  // Nor does one take a subject away, even if it has no versions.
+  claim every method {
+    every name, _ in old @subjects { @subjects.has(name) }
+  }
 
 pub fn Registry.new() -> Registry {
   claim result.is_sound()
@@ -202,6 +206,7 @@ spec fn keeps_modes(catalog: Catalog) -> Bool {
   every _, subject in catalog { subject.is_sound(catalog) }
 }
 
+// Making this change leaves a sound registry sound.
 pub spec fn Registry.is_safe(self, name: Name, change: Change) -> Bool {
   @subject(name).is_safe(@subjects, change) and is_unblocked(@subjects, name, change)
 }
@@ -309,16 +314,6 @@ pub spec fn Registry.is_same_as(self, other: Registry) -> Bool {
 // Granting the request would take memory for a new version or a new subject.
 pub spec fn Registry.lacks_place_for(self, name: Name, request: Request) -> Bool {
   not @subjects.has(name) or (request is :register(schema) and not @subject(name).has(schema))
-}
-
-spec fn Registry.preserves(self, before: Registry) -> Bool {
-  every name, was in before.subjects {
-    @subjects.get(name) is some(now) and every at, version in was.versions {
-      now.versions.get(at) is some(kept)
-        and kept.id == version.id
-        and identical(kept.schema, version.schema)
-    }
-  }
 }
 
 // The subjects settle all the rest.

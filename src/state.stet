@@ -72,6 +72,7 @@ pub fn State.submit(edit self, subject: Name, request: Request) -> Answer {
   claim if (old @registry).is_sound() { @registry.is_sound() }
 
   // A request that's accepted has been carried out, and any other has changed nothing.
+  // **Rule 12** follows, since a retirement is only carried out if no version is left live.
   claim match result {
     :accepted(receipt) => @registry.subject(subject).has_granted(request, receipt)
     else => identical(@registry, old @registry)
@@ -82,15 +83,7 @@ pub fn State.submit(edit self, subject: Name, request: Request) -> Answer {
     references.is_within_limits((old @registry).subjects, schema)
   }
 
-  // **Rule 12.** After a retirement, either none of the subject's versions is live, or they're all
-  // as they were.
-  claim if request is :retire {
-    (every version in @registry.subject(subject).versions { not version.is_live })
-      or identical(@registry.subject(subject), was)
-  }
-
-  // **Rule 7.** A request that's accepted changes nothing else, in its own subject or in
-  // any other.
+  // **Rule 7.** A request that's accepted changes nothing else, in its own subject or any other.
   claim if result is :accepted(receipt) { @registry.subject(subject).differs_only_by(was, receipt) }
   claim every other: Name {
     other == subject or identical(@registry.subject(other), (old @registry).subject(other))

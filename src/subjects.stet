@@ -267,14 +267,20 @@ spec fn Subject.has_none_live(self) -> Bool {
   every version in @versions { not version.is_live }
 }
 
+// Making this change leaves a sound subject sound, and a version that it makes live names only live
+// ones. Whether a deletion leaves others' references dangling is for `Registry.is_safe` to say.
 pub spec fn Subject.is_safe(self, catalog: Catalog, change: Change) -> Bool {
   match change {
     :add(number, _, schema) => not @has(schema)
       and references.all_live(catalog, schema)
       and references.is_within_limits(catalog, schema)
       and history.admits(catalog, @versions, @mode, number, schema)
-    :set_mode(mode) =>
-      not history.keeps(catalog, @versions, @mode) or history.keeps(catalog, @versions, mode)
+
+    // A looser mode isn't checked against the history. It's kept because the present one is, so
+    // that has to be supposed here.
+    :set_mode(mode) => if history.keeps(catalog, @versions, @mode) {
+      history.keeps(catalog, @versions, mode)
+    }
     :delete(_) | :retire => true
     :restore(number) => number <= @versions.size
       and references.all_live(catalog, @versions[number - 1].schema)
