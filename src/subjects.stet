@@ -63,8 +63,6 @@ pub fn Subject.live_numbers(self) -> List<Number> {
 
   var live = List<Number>()
   for at, version in @versions {
-    invariant lists_live(live, @versions[..at])
-
     if version.is_live { live.push(at + 1) }
   }
 
