@@ -115,7 +115,7 @@ The limit has been passed in two ways, when they were tried by hand. A thousand 
 Folders from earlier builds need no `--init`. Keep a backup if you may go back to an earlier build. Once this build has added a version, even a flat one, a build from before lists and references takes the journal for damaged. So does a build from before `DELETE subject all`, once that has deleted anything.
 
 ## What's proved
-The compiler proves the statements in this section for every input. In short, the registry never accepts a change that breaks a mode, never refuses one for a false reason, and never answers before the journal says that it's on disk. Parsing, the wording of replies and logs, the memory limits and what the disk keeps after a crash are only tested, as a later section says.
+The compiler proves the statements in this section for every input. In short, the registry never accepts a change that breaks a mode, never calls two versions incompatible unless they are, and never confirms a change before the journal says that it's on disk. Parsing, the wording of replies and logs, the memory limits and what the disk keeps after a crash are only tested, as a later section says.
 
 These hold of the registry:
 - Two schemas count as compatible just when the reader accepts whatever the writer may put in each field, at any depth.
